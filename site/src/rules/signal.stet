@@ -1,0 +1,68 @@
+// A junction's traffic lights. Timed and sensing lights are the same hardware, and differ only in
+// how the next phase is chosen.
+import ./movement { Heading, Movement, Turn }
+
+// Between two phases, nothing is green for this many ticks, so that the junction can empty.
+pub const clearance = 3
+const amber_ticks = 2
+
+// A timed light goes through these in order, and gives each one its `green_ticks`.
+pub table Phase    | next: Phase       | green_ticks: Int {
+  north_south      | :north_south_left | 14
+  north_south_left | :east_west        | 6
+  east_west        | :east_west_left   | 14
+  east_west_left   | :north_south      | 6
+}
+
+// While one street turns left, the other is free to turn right.
+table green_in(phase: Phase, heading: Heading, turn: Turn) -> Bool {
+  :north_south      | :north or :south | :straight or :right => true
+  :north_south_left | :north or :south | :left               => true
+  :north_south_left | :east or :west   | :right              => true
+  :east_west        | :east or :west   | :straight or :right => true
+  :east_west_left   | :east or :west   | :left               => true
+  :east_west_left   | :north or :south | :right              => true
+  _                 | _                | _                   => false
+}
+
+pub fn Phase.serves(self, movement: Movement) -> Bool {
+  green_in(self, movement.heading, movement.turn)
+}
+
+pub type Light = red | amber | green
+
+// `age` is the number of ticks since the phase `before` ended. A new signal has no such phase.
+pub type Signal { pub readonly phase: Phase, before: Phase? = none, age: Size = 0 }
+
+pub fn Signal.new(phase: Phase) -> Signal { Signal { phase } }
+
+pub fn Signal.light(self, movement: Movement) -> Light {
+  claim (result == :green) == (@green_for() >= 0 and @phase.serves(movement))
+
+  if @age >= clearance and @phase.serves(movement) { return :green }
+  if @age < amber_ticks and @before is some(phase) and phase.serves(movement) { return :amber }
+  :red
+}
+
+pub proof fn greens_never_cross(signal: Signal, a: Movement, b: Movement) {
+  claim if signal.light(a) == :green and signal.light(b) == :green { not a.crosses(b) }
+}
+
+// How many ticks of green the phase has had. It's negative while the junction is emptying.
+pub fn Signal.green_for(self) -> Int { @age - clearance }
+
+pub fn Signal.tick(edit self) { @age += 1 }
+
+// Asking for the phase that's already showing just lets it go on.
+pub fn Signal.switch_to(edit self, phase: Phase) {
+  claim @phase == phase
+  claim if phase != old @phase { @green_for() == -clearance }
+
+  if phase != @phase { self = Signal { phase, before: @phase } }
+}
+
+// One tick of a timed light, which takes no notice of the cars.
+pub fn Signal.cycle(edit self) {
+  @tick()
+  if @green_for() >= @phase.green_ticks { @switch_to(@phase.next) }
+}
