@@ -1,0 +1,110 @@
+// Every lane of the city, with its cars. Only the four methods here can move a car, so their rules
+// hold whatever the junctions ask for.
+import ./car { Car, Passage, Route, is_same_car }
+import ./grid { LaneId }
+import ./lane { Lane, entry_spot }
+
+// Cars are numbered in the order that they set out.
+pub type Streets {
+  pub readonly lanes: List<Lane>,
+  pub readonly started: Size = 0,
+  pub readonly parked: Size = 0,
+} where lanes.size == grid.lane_count
+  // Every car that has set out is in a lane, or has parked.
+  claim @started == @lanes.sum(lane => lane.cars.size) + @parked
+  // Every car is on its route.
+  claim every id in 0..grid.lane_count {
+    every car in @lanes[id].cars { car.route.get(car.leg) == id }
+  }
+
+pub fn Streets.new() -> Streets { Streets { lanes: List.filled(grid.lane_count, Lane()) } }
+
+pub fn Streets.car_count(self) -> Int { @started - @parked }
+
+// The lane that this one's front car needs next.
+pub fn Streets.lane_after(self, id: LaneId) -> LaneId? { @lanes[id].cars.first()?.next_lane() }
+
+// Has a new car pull out of a driveway, if there's room for it.
+pub fn Streets.set_out(edit self, take route: Route) -> Bool {
+  spec first = old route[0]
+  claim result == (old @lanes)[first].can_take(entry_spot(:driveway))
+  claim every id in 0..grid.lane_count {
+    if result and id == first {
+      @lanes[id].cars
+        == (old @lanes)[id].cars
+          + [Car { id: old @started, route: old route, spot: entry_spot(:driveway) }]
+    } else {
+      @lanes[id] == (old @lanes)[id]
+    }
+  }
+
+  (id, spot) = (route[0], entry_spot(:driveway))
+  if not @lanes[id].can_take(spot) { return false }
+  @lanes[id].join(Car { id: @started, route, spot })
+  @started += 1
+  true
+}
+
+// Whether a car is waiting at this lane's stop line, and has room to go on.
+pub fn Streets.can_cross(self, from: LaneId, passage: Passage) -> Bool {
+  @lanes[from].has_car_waiting()
+    and @lane_after(from) is some(to)
+    and to != from
+    and @lanes[to].can_take(entry_spot(passage))
+}
+
+// Moves a lane's front car to the back of the next lane on its route, if it can go.
+pub fn Streets.cross(edit self, from: LaneId, passage: Passage) -> Bool {
+  claim result == (old self).can_cross(from, passage)
+  claim every id in 0..grid.lane_count {
+    if result and id == from {
+      @lanes[id].cars == (old @lanes)[id].cars[1..]
+    } else if result and (old self).lane_after(from) == id {
+      @lanes[id].cars == (old @lanes)[id].cars + [moved_on((old @lanes)[from].cars[0], passage)]
+    } else {
+      @lanes[id] == (old @lanes)[id]
+    }
+  }
+
+  if not @can_cross(from, passage) { return false }
+  to = @lane_after(from) else return false
+  car = @lanes[from].leave()
+  @lanes[to].join(moved_on(car, passage))
+  true
+}
+
+fn moved_on(take car: Car, passage: Passage) -> Car {
+  Car { ..car, leg: car.leg + 1, spot: entry_spot(passage), came_by: passage, has_moved: true }
+}
+
+// Takes a lane's front car off the street, if it has come to the end of its route.
+pub fn Streets.park(edit self, from: LaneId) -> Car? {
+  claim (result is not none)
+    == ((old @lanes)[from].has_car_waiting() and (old self).lane_after(from) is none)
+  claim if result is some(car) {
+    car == (old @lanes)[from].cars[0] and car.leg == car.route.size - 1
+  }
+
+  claim every id in 0..grid.lane_count {
+    if result is not none and id == from {
+      @lanes[id].cars == (old @lanes)[id].cars[1..]
+    } else {
+      @lanes[id] == (old @lanes)[id]
+    }
+  }
+
+  if not @lanes[from].has_car_waiting() or @lane_after(from) is not none { return none }
+  @parked += 1
+  @lanes[from].leave()
+}
+
+// Moves the cars along within their lanes.
+pub fn Streets.roll(edit self) {
+  claim every id in 0..grid.lane_count { has_same_cars(@lanes[id], (old @lanes)[id]) }
+
+  for edit lane in @lanes { lane.roll() }
+}
+
+spec fn has_same_cars(a: Lane, b: Lane) -> Bool {
+  a.cars.size == b.cars.size and every i in 0..a.cars.size { is_same_car(a.cars[i], b.cars[i]) }
+}
