@@ -14,6 +14,8 @@ pub type Turn = left | straight | right
 // `heading` is the way that a car faces as it reaches the junction.
 pub data Movement { heading: Heading, turn: Turn }
 
+pub const all = Heading.all.flat_map(heading => Turn.all.map(turn => Movement { heading, turn }))
+
 // The way that a car faces as it leaves the junction.
 pub fn Movement.exit(self) -> Heading {
   match @turn {

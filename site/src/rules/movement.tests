@@ -12,7 +12,6 @@ test "a right turn meets only the cars that are bound for the same street" {
 }
 
 test "a junction has the textbook's 16 crossings and 12 pairs that merge" {
-  all = Heading.all.flat_map(heading => Turn.all.map(turn => going(heading, turn)))
   crossings = all.sum(a => all.count(b => a.crosses(b) and a.exit() != b.exit()))
   merges = all.sum(a => all.count(b => a.crosses(b) and a.exit() == b.exit()))
 

@@ -29,6 +29,10 @@ pub fn Phase.serves(self, movement: Movement) -> Bool {
   green_in(self, movement.heading, movement.turn)
 }
 
+const served = Phase.all.map(phase => movement.all.filter(each => phase.serves(each)))
+
+pub fn Phase.movements(self) -> [Movement] { served[Int(self)] }
+
 pub type Light = red | amber | green
 
 // `age` is the number of ticks since the phase `before` ended. A new signal has no such phase.

@@ -1,0 +1,84 @@
+// The three kinds of junction, and how each lets cars through.
+import ./car { Passage }
+import ./grid { JunctionId }
+import ./movement { Heading, Movement, Turn }
+import ./roundabout { Circle }
+import ./sensing
+import ./signal { Phase, Signal }
+import ./streets { Streets }
+
+pub type Kind = timed | sensing | roundabout
+pub type Junction = timed(Signal) | sensing(Signal) | roundabout(Circle)
+
+// New lights begin with everything red, since cars may still be crossing.
+pub fn Junction.new(kind: Kind, first_phase: Phase) -> Junction {
+  claim result.kind() == kind
+
+  match kind {
+    :timed => :timed(Signal(first_phase))
+    :sensing => :sensing(Signal(first_phase))
+    :roundabout => :roundabout(Circle())
+  }
+}
+
+pub fn Junction.kind(self) -> Kind {
+  match self {
+    :timed(_) => :timed
+    :sensing(_) => :sensing
+    :roundabout(_) => :roundabout
+  }
+}
+
+pub fn Junction.signal(self) -> Signal? {
+  match self {
+    :timed(signal) | :sensing(signal) => signal
+    :roundabout(_) => none
+  }
+}
+
+pub fn Junction.step(edit self, edit streets: Streets, id: JunctionId) {
+  match edit self {
+    :timed(signal) => {
+      signal.cycle()
+      pass_on_green(edit streets, id, signal)
+    }
+    :sensing(signal) => {
+      sensing.sense(edit signal, streets, id)
+      pass_on_green(edit streets, id, signal)
+    }
+    :roundabout(circle) => {
+      circle.turn()
+      for heading in Heading.all { pass_into_gap(edit streets, id, edit circle, heading) }
+    }
+  }
+}
+
+table passage_for(turn: Turn) -> Passage {
+  :left     => :left
+  :straight => :straight
+  :right    => :right
+}
+
+fn pass_on_green(edit streets: Streets, id: JunctionId, signal: Signal) {
+  // Nobody runs a red light, or an amber one.
+  claim before Streets.cross(_, from, _) {
+    grid.junction_of(from) == id and signal.light(grid.movement_of(from)) == :green
+  }
+
+  if signal.green_for() < 0 { return }
+  for movement in signal.phase.movements() {
+    _ = streets.cross(grid.lane_for(id, movement), passage_for(movement.turn))
+  }
+}
+
+// A block's three lanes share one entrance, and take turns at it.
+fn pass_into_gap(edit streets: Streets, id: JunctionId, edit circle: Circle, heading: Heading) {
+  if not circle.has_gap(heading) { return }
+  for turn in circle.lanes_in_order(heading) {
+    movement = Movement { heading, turn }
+    if streets.cross(grid.lane_for(id, movement), roundabout.passage_for(turn)) {
+      circle.enter(movement)
+      return
+    }
+  }
+}

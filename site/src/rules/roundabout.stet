@@ -1,0 +1,63 @@
+// The circle of a roundabout. Cars on it never stop, so those outside have to wait for a gap.
+import ./car { Passage }
+import ./movement { Heading, Movement, Turn }
+
+// The circle is this many cars around. Its places are numbered the way that the traffic goes.
+pub const place_count = 12
+
+// A driver wants this many places to be empty upstream, as well as their own and the next.
+const gap = 3
+
+// Of a passage's steps, this many are on the way in to the circle, and as many on the way out.
+pub const ramp_steps = 2
+
+type Place = Int where 0 <= it < place_count
+
+table entrance(heading: Heading) -> Place {
+  :north => 1
+  :west  => 4
+  :south => 7
+  :east  => 10
+}
+
+pub table passage_for(turn: Turn) -> Passage {
+  :left     => :round_left
+  :straight => :round_straight
+  :right    => :round_right
+}
+
+// Each place has the number of ticks for which its car will still be on the circle, or 0 if it's
+// empty. `last_turns` has the lane that each entrance last took a car from.
+pub type Circle { places: [u8; place_count] = [0; place_count], last_turns: [Turn; 4] = [:left; 4] }
+
+pub fn Circle.new() -> Circle { Circle {} }
+
+// Moves each car on by one place.
+pub fn Circle.turn(edit self) {
+  var behind = @places[place_count - 1]
+  for edit place in @places {
+    behind = replace(edit place, if behind > 0 { behind - 1 } else { 0 })
+  }
+}
+
+pub fn Circle.has_gap(self, heading: Heading) -> Bool {
+  every offset in -gap..=1 {
+    @places[(entrance(heading) + place_count + offset) % place_count] == 0
+  }
+}
+
+// The order in which an entrance's lanes are offered the next gap.
+pub fn Circle.lanes_in_order(self, heading: Heading) -> [Turn; 3] {
+  match @last_turns[Int(heading)] {
+    :left => [:straight, :right, :left]
+    :straight => [:right, :left, :straight]
+    :right => [:left, :straight, :right]
+  }
+}
+
+pub fn Circle.enter(edit self, movement: Movement) {
+  proved require @has_gap(movement.heading)
+
+  @places[entrance(movement.heading)] = u8(passage_for(movement.turn).steps - 2 * ramp_steps + 1)
+  @last_turns[Int(movement.heading)] = movement.turn
+}

@@ -1,0 +1,57 @@
+// How a sensing light chooses its phase. Traffic engineers call this max-pressure control.
+import ./grid { JunctionId, LaneId }
+import ./signal { Phase, Signal }
+import ./streets { Streets }
+
+const shortest_green = 2
+const ticks_between_looks = 10
+
+// The cars in a lane, less those in the lane that its front car needs next. A lane whose queue is
+// the shorter one counts as 0, so that it doesn't hold back the others in its phase.
+pub fn lane_difference(streets: Streets, id: LaneId) -> Int {
+  ahead = if streets.lane_after(id) is some(next) { streets.lanes[next].cars.size } else { 0 }
+  max(streets.lanes[id].cars.size - ahead, 0)
+}
+
+// The total for the lanes that this phase would turn green.
+pub fn queue_difference(streets: Streets, junction: JunctionId, phase: Phase) -> Int {
+  phase.movements().sum(movement => lane_difference(streets, grid.lane_for(junction, movement)))
+}
+
+// A tie goes to the phase that's due soonest after the current one, so they all get a turn when
+// there's nothing to choose between them.
+pub fn best_phase(streets: Streets, junction: JunctionId, current: Phase) -> Phase {
+  claim is_best(streets, junction, result)
+
+  var best = current.next, greatest = queue_difference(streets, junction, current.next)
+  for phase in [current.next.next, current.next.next.next, current] {
+    difference = queue_difference(streets, junction, phase)
+    if difference > greatest { (best, greatest) = (phase, difference) }
+  }
+
+  best
+}
+
+pub spec fn is_best(streets: Streets, junction: JunctionId, chosen: Phase) -> Bool {
+  every phase: Phase {
+    queue_difference(streets, junction, phase) <= queue_difference(streets, junction, chosen)
+  }
+}
+
+// One tick of a sensing light. Each change of phase wastes some time, so it only chooses now and
+// then, or when its green has run out of cars.
+pub fn sense(edit signal: Signal, streets: Streets, junction: JunctionId) {
+  claim signal.phase == old signal.phase or is_best(streets, junction, signal.phase)
+
+  // It can't cling to a poor phase, since it has to be the best at every tenth tick of its green.
+  claim if signal.green_for() > 0 and signal.green_for() % 10 == 0 {
+    is_best(streets, junction, signal.phase)
+  }
+
+  signal.tick()
+  if signal.green_for() < shortest_green { return }
+  is_due = signal.green_for() % ticks_between_looks == 0
+  if is_due or queue_difference(streets, junction, signal.phase) == 0 {
+    signal.switch_to(best_phase(streets, junction, signal.phase))
+  }
+}
