@@ -26,3 +26,9 @@ pub fn queue_up(edit streets: Streets, route: Route, count: Int) {
 
   for _ in 0..12 { streets.roll() }
 }
+
+// Four routes that chase each other clockwise, around the plot southeast of this junction.
+pub fn routes_around(corner: JunctionId) -> List<Route> {
+  lap = route_from(corner, :north, [:right; 5])
+  List.filled_by(4, side => [lap[side], lap[side + 1]])
+}
