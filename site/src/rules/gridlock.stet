@@ -1,4 +1,5 @@
 // Finds the rings of gridlock, and the queues that are stuck behind them.
+import ./district { District }
 import ./grid { LaneId }
 import ./streets { Streets, is_ring }
 
@@ -6,6 +7,10 @@ pub type Ring = List<LaneId>
 
 // A lane is stuck if it's on a ring, or waits for one through a chain of full lanes.
 pub type Gridlock { pub readonly rings: List<Ring>, pub readonly is_stuck: List<Bool> }
+
+pub fn Gridlock.has_ring_in(self, place: District) -> Bool {
+  @rings.any(ring => ring.any(id => district.of_lane(id) == place))
+}
 
 // The full lane that this one's front car is waiting for.
 fn blocker(streets: Streets, id: LaneId) -> LaneId? {

@@ -6,7 +6,7 @@ import ./movement { Heading, Movement, Turn }
 pub const place_count = 12
 
 // A driver wants this many places to be empty upstream, as well as their own and the next.
-const gap = 3
+const gap = 4
 
 // Of a passage's steps, this many are on the way in to the circle, and as many on the way out.
 pub const ramp_steps = 2

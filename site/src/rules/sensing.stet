@@ -4,7 +4,7 @@ import ./signal { Phase, Signal }
 import ./streets { Streets }
 
 const shortest_green = 2
-const ticks_between_looks = 10
+const ticks_between_looks = 11
 
 // The cars in a lane, less those in the lane that its front car needs next. A lane whose queue is
 // the shorter one counts as 0, so that it doesn't hold back the others in its phase.
@@ -43,8 +43,8 @@ pub spec fn is_best(streets: Streets, junction: JunctionId, chosen: Phase) -> Bo
 pub fn sense(edit signal: Signal, streets: Streets, junction: JunctionId) {
   claim signal.phase == old signal.phase or is_best(streets, junction, signal.phase)
 
-  // It can't cling to a poor phase, since it has to be the best at every tenth tick of its green.
-  claim if signal.green_for() > 0 and signal.green_for() % 10 == 0 {
+  // It can't cling to a poor phase, since it has to be the best at every 11th tick of its green.
+  claim if signal.green_for() > 0 and signal.green_for() % 11 == 0 {
     is_best(streets, junction, signal.phase)
   }
 

@@ -14,6 +14,8 @@ pub table Phase    | next: Phase       | green_ticks: Int {
   east_west_left   | :north_south      | 6
 }
 
+pub const cycle_ticks = Phase.all.sum(phase => clearance + phase.green_ticks)
+
 // While one street turns left, the other is free to turn right.
 table green_in(phase: Phase, heading: Heading, turn: Turn) -> Bool {
   :north_south      | :north or :south | :straight or :right => true

@@ -1,0 +1,50 @@
+import ./grid { LaneId }
+
+fn mixed_city() -> City { City(1, id => Kind.all[Int(district.containing(id)) % 3]) }
+
+fn run(edit city: City, traffic: Traffic, ticks: Int) {
+  for _ in 0..ticks { city.step(traffic) }
+}
+
+test "in light traffic every car arrives exactly once, even while junctions are rebuilt" {
+  set_time_limit(120s)
+  var city = mixed_city(), arrived = List<Size>()
+  for tick in 0..800 {
+    city.paint(tick, Kind.all[tick % 3])
+    city.step(if tick < 40 { 30 } else { 0 })
+    arrived.extend(city.just_parked.map(car => car.id))
+  }
+
+  expect city.streets.started > 1000
+  expect arrived.sorted() == List.filled_by(city.streets.started, id => id)
+}
+
+// A slow model of the search: the lanes that this one waits for, until it meets one again.
+fn circular_wait(streets: Streets, start: LaneId) -> List<LaneId>? {
+  var waits = List<LaneId>(), at = start
+  loop {
+    front = try streets.lanes[at].cars.first()
+    at = try front.route.get(front.leg + 1)
+    if streets.lanes[at].cars.size < 10 { return none }
+    if waits.has(at) { return waits }
+    waits.push(at)
+  }
+}
+
+test "in heavy traffic every ring is found once, and so is every stuck lane" {
+  set_time_limit(120s)
+  var city = mixed_city()
+  for _ in 0..10 {
+    run(edit city, 150, 60)
+    var on_rings = List<LaneId>()
+    for id in 0..grid.lane_count {
+      waits = circular_wait(city.streets, id)
+      expect city.gridlock.is_stuck[id] == (waits is not none)
+      if waits?.has(id) == true { on_rings.push(id) }
+    }
+
+    expect city.gridlock.rings.flat_map(ring => ring).sorted() == on_rings
+  }
+
+  expect city.gridlock.rings.size >= 3
+}

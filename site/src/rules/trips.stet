@@ -1,0 +1,89 @@
+// Where drivers want to go, and the routes that they choose before they leave.
+import random { Rng }
+import ./car { Route }
+import ./district { District }
+import ./grid { JunctionId, LaneId }
+import ./gridlock { Gridlock }
+import ./movement { Heading, Movement, Turn }
+import ./streets { Streets }
+
+// How many drivers want to set out, as a percentage of the peak of an ordinary rush hour.
+pub type Traffic = Int where 0 <= it <= 150
+
+// At 100%, each district tries this many trips in a tick.
+const peak_trips = 12
+
+// This share of trips may end anywhere nearby, and the rest stay in their own district.
+const roaming_share = 0.15
+const roaming_blocks = 9
+
+// Starts one tick's trips from a district. A driver who can't get out of the driveway stays home.
+pub fn start(
+  edit streets: Streets,
+  edit rng: Rng,
+  news: Gridlock,
+  home: District,
+  traffic: Traffic,
+) {
+  // Drivers hear the traffic news, and put off a trip into a stuck queue. Otherwise the first ring
+  // would swallow the whole city. But those who live in a locked district still brave its streets.
+  braved = if news.has_ring_in(home) { some(home) } else { none }
+
+  // Rounding at random makes the average come out right.
+  for _ in 0..(traffic * peak_trips + rng.below(100)) / 100 {
+    route = plan(edit rng, home) else continue
+    is_put_off = route.any(id => news.is_stuck[id] and district.of_lane(id) != braved)
+    if not is_put_off { _ = streets.set_out(route) }
+  }
+}
+
+// A route that begins in this district. It's none if the trip that was drawn goes nowhere.
+fn plan(edit rng: Rng, home: District) -> Route? {
+  from = somewhere_in(edit rng, home)
+  to = if rng.chance(roaming_share) {
+    try somewhere_near(edit rng, from)
+  } else {
+    somewhere_in(edit rng, home)
+  }
+
+  Route.of(lanes_along(from, directions(edit rng, from, to)))
+}
+
+fn somewhere_in(edit rng: Rng, home: District) -> JunctionId {
+  home.junction_at(rng.below(district.columns), rng.below(district.rows))
+}
+
+fn somewhere_near(edit rng: Rng, from: JunctionId) -> JunctionId? {
+  column = grid.column_of(from) + rng.between(-roaming_blocks, roaming_blocks)
+  row = grid.row_of(from) + rng.between(-roaming_blocks, roaming_blocks)
+  grid.junction_at(try grid.Column.of(column), try grid.Row.of(row))
+}
+
+// A heading for each block of a shortest path, which has two turns at most.
+fn directions(edit rng: Rng, from: JunctionId, to: JunctionId) -> List<Heading> {
+  across = straight_run(grid.column_of(to) - grid.column_of(from), :east, :west)
+  down = straight_run(grid.row_of(to) - grid.row_of(from), :south, :north)
+  (ends, middle) = if rng.chance(0.5) { (across, down) } else { (down, across) }
+  split = rng.between(0, ends.size)
+  ends[..split] + middle + ends[split..]
+}
+
+fn straight_run(blocks: Int, forward: Heading, backward: Heading) -> List<Heading> {
+  List.filled(blocks.abs(), if blocks > 0 { forward } else { backward })
+}
+
+// In each block a car takes the lane for its next turn, and in the last it keeps to the curb.
+fn lanes_along(from: JunctionId, headings: [Heading]) -> List<LaneId> {
+  var lanes = List<LaneId>(), at = from
+  for i, heading in headings {
+    at = grid.neighbor(at, heading) else panic("a shortest path stays in the city")
+    turn = if headings.get(i + 1) is some(next) { turn_between(heading, next) } else { :right }
+    lanes.push(grid.lane_for(at, Movement { heading, turn }))
+  }
+
+  lanes
+}
+
+fn turn_between(heading: Heading, next: Heading) -> Turn {
+  if next == heading { :straight } else if next == heading.to_left { :left } else { :right }
+}

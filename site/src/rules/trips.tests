@@ -1,0 +1,47 @@
+import ./fixtures { queue_up, routes_around }
+
+test "each lane of a route leads to the next, with two turns at most" (seed: u32, home: District) {
+  var rng = random.new(seed)
+  route = plan(edit rng, home) else return
+  for i in 1..route.size {
+    exit = grid.movement_of(route[i - 1]).exit()
+    expect grid.neighbor(grid.junction_of(route[i - 1]), exit) == grid.junction_of(route[i])
+    expect grid.movement_of(route[i]).heading == exit
+  }
+
+  expect route[..route.size - 1].count(id => grid.movement_of(id).turn != :straight) <= 2
+}
+
+// The routes of the cars that set out in 300 ticks, each of which has the streets to itself.
+fn routes_from(home: District, traffic: Traffic, news: Gridlock) -> List<Route> {
+  var rng = random.new(1), routes = List<Route>()
+  for _ in 0..300 {
+    var streets = Streets()
+    start(edit streets, edit rng, news, home, traffic)
+    for lane in streets.lanes {
+      for car in lane.cars { routes.push(car.route) }
+    }
+  }
+
+  routes
+}
+
+test "more traffic means more trips" {
+  news = gridlock.find(Streets())
+  expect routes_from(:corn_market, 0, news).is_empty()
+  expect 1700 < routes_from(:corn_market, 50, news).size <= 1800
+  expect 5100 < routes_from(:corn_market, 150, news).size <= 5400
+}
+
+test "only a locked district's own drivers set out toward its ring" {
+  var streets = Streets()
+  for side in routes_around(District.northgate.junction_at(7, 4)) {
+    queue_up(edit streets, side, 10)
+  }
+
+  news = gridlock.find(streets)
+
+  home = each(District.northgate, District.old_town)
+  doomed = routes_from(home, 150, news).count(route => route.any(id => news.is_stuck[id]))
+  expect (doomed > 0) == (home == :northgate)
+}
