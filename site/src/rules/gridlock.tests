@@ -1,4 +1,3 @@
-import ./car { Route }
 import ./fixtures { queue_up, route_from, routes_around }
 
 const corner = grid.junction_at(5, 5)

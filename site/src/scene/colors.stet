@@ -1,0 +1,24 @@
+// The colors that mean something. style.css has the same ones, for the page's key.
+import shading { Rgb, srgb }
+import ../rules/junction { Kind }
+import ../rules/signal { Light }
+
+const timed = srgb(0xe8b86a)
+const sensing = srgb(0x35d6b4)
+const roundabout = srgb(0x948cff)
+
+const red = srgb(0xff4a3d)
+const amber = srgb(0xffc233)
+const green = srgb(0x3dff7a)
+
+pub table of_kind(kind: Kind) -> Rgb {
+  :timed      => timed
+  :sensing    => sensing
+  :roundabout => roundabout
+}
+
+pub table of_light(light: Light) -> Rgb {
+  :red   => red
+  :amber => amber
+  :green => green
+}
