@@ -6,7 +6,7 @@ pub table Passage | steps: Int {
   driveway        | 3
   left            | 6
   straight        | 6
-  right           | 3
+  right           | 4
   round_left      | 11
   round_straight  | 8
   round_right     | 5

@@ -1,0 +1,62 @@
+import ../rules/city { City }
+import ../rules/fixtures { route_from }
+import ../rules/junction { Kind }
+import ../rules/movement { Heading }
+
+const here = grid.junction_at(2, 1)
+
+test "cars wait on the right of the street, behind the stop line" {
+  northbound = route_from(here, :north, [:right])[0]
+  eastbound = route_from(here, :east, [:left])[0]
+  expect (place(northbound, :straight, 0) - vec2(31.58, 18)).length() < 0.001
+  expect (place(eastbound, :straight, 9) - vec2(18, 15.38)).length() < 0.001
+}
+
+test "a path goes from one stop line into the next lane without a jump" {
+  (turn, passage) = each(
+    (Turn.left, Passage.left),
+    (Turn.straight, Passage.straight),
+    (Turn.right, Passage.right),
+    (Turn.left, Passage.round_left),
+    (Turn.straight, Passage.round_straight),
+    (Turn.right, Passage.round_right),
+  )
+  route = route_from(here, each(Heading.all), [turn, :right])
+  var before = place(route[0], :straight, 0)
+  for tenths in reverse 0..=(9 + passage.steps) * 10 {
+    at = place(route[1], passage, F32(tenths) / 10)
+    expect (at - before).length() < 0.14
+    before = at
+  }
+}
+
+// The cars that are crossing each junction. Those that are leaving a driveway are left out, since
+// they fade in over the lanes beside the curb.
+fn crossing_cars(city: City) -> List<List<Vec2>> {
+  var found = List.filled(grid.junction_count, List<Vec2>())
+  for id in 0..grid.lane_count {
+    for car in city.streets.lanes[id].cars {
+      if car.spot < lane.capacity or car.came_by == :driveway { continue }
+      at = place(id, car.came_by, F32(car.spot))
+      found[layout.nearest_junction(at)].push(at)
+    }
+  }
+
+  found
+}
+
+test "cars in a junction keep at least a car's width apart" {
+  set_time_limit(120s)
+  kind = each(Kind.all)
+  var city = City(1, _ => kind), closest: F32 = 99
+  for _ in 0..120 {
+    city.step(100)
+    for cars in crossing_cars(city) {
+      for i, car in cars {
+        for other in cars[..i] { closest = min(closest, (car - other).length()) }
+      }
+    }
+  }
+
+  expect 0.44 < closest < 2
+}
