@@ -1,4 +1,5 @@
 import ./grid { LaneId }
+import ./rush_hour
 
 fn mixed_city() -> City { City(1, id => Kind.all[Int(district.containing(id)) % 3]) }
 
@@ -47,4 +48,15 @@ test "in heavy traffic every ring is found once, and so is every stuck lane" {
   }
 
   expect city.gridlock.rings.size >= 3
+}
+
+test "in the first rush hour, timed lights lock up and sensing lights keep moving" {
+  set_time_limit(120s)
+  var city = mixed_city()
+  for tick in 0..900 { city.step(rush_hour.traffic_at(tick)) }
+
+  locked = District.all.filter(place => city.gridlock.has_ring_in(place))
+  kinds = locked.map(place => city.junctions[place.junction_at(0, 0)].kind())
+  expect kinds.count(kind => kind == :timed) >= 3 and not kinds.has(:sensing)
+  expect city.streets.car_count() > 20_000
 }

@@ -11,7 +11,7 @@ import ./streets { Streets }
 pub type Traffic = Int where 0 <= it <= 150
 
 // At 100%, each district tries this many trips in a tick.
-const peak_trips = 12
+const peak_trips = 15
 
 // This share of trips may end anywhere nearby, and the rest stay in their own district.
 const roaming_share = 0.15
@@ -59,13 +59,12 @@ fn somewhere_near(edit rng: Rng, from: JunctionId) -> JunctionId? {
   grid.junction_at(try grid.Column.of(column), try grid.Row.of(row))
 }
 
-// A heading for each block of a shortest path, which has two turns at most.
+// A heading for each block. Routes with one turn use all the streets about equally, where zigzags
+// would crowd the middle of a district.
 fn directions(edit rng: Rng, from: JunctionId, to: JunctionId) -> List<Heading> {
   across = straight_run(grid.column_of(to) - grid.column_of(from), :east, :west)
   down = straight_run(grid.row_of(to) - grid.row_of(from), :south, :north)
-  (ends, middle) = if rng.chance(0.5) { (across, down) } else { (down, across) }
-  split = rng.between(0, ends.size)
-  ends[..split] + middle + ends[split..]
+  if rng.chance(0.5) { across + down } else { down + across }
 }
 
 fn straight_run(blocks: Int, forward: Heading, backward: Heading) -> List<Heading> {

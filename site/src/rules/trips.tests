@@ -1,6 +1,6 @@
 import ./fixtures { queue_up, routes_around }
 
-test "each lane of a route leads to the next, with two turns at most" (seed: u32, home: District) {
+test "each lane of a route leads to the next, with one turn at most" (seed: u32, home: District) {
   var rng = random.new(seed)
   route = plan(edit rng, home) else return
   for i in 1..route.size {
@@ -9,7 +9,7 @@ test "each lane of a route leads to the next, with two turns at most" (seed: u32
     expect grid.movement_of(route[i]).heading == exit
   }
 
-  expect route[..route.size - 1].count(id => grid.movement_of(id).turn != :straight) <= 2
+  expect route[..route.size - 1].count(id => grid.movement_of(id).turn != :straight) <= 1
 }
 
 // The routes of the cars that set out in 300 ticks, each of which has the streets to itself.
@@ -29,8 +29,8 @@ fn routes_from(home: District, traffic: Traffic, news: Gridlock) -> List<Route> 
 test "more traffic means more trips" {
   news = gridlock.find(Streets())
   expect routes_from(:corn_market, 0, news).is_empty()
-  expect 1700 < routes_from(:corn_market, 50, news).size <= 1800
-  expect 5100 < routes_from(:corn_market, 150, news).size <= 5400
+  expect 2100 < routes_from(:corn_market, 50, news).size <= 2250
+  expect 6300 < routes_from(:corn_market, 150, news).size <= 6750
 }
 
 test "only a locked district's own drivers set out toward its ring" {
