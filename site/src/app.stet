@@ -5,9 +5,7 @@ import graphics
 import shading { vec2 }
 import extra/gestures
 import ./camera { Camera }
-import ./rules/city { City }
-import ./rules/district
-import ./rules/junction { Kind }
+import ./world { World }
 import ./scene/scene { Scene }
 import ./scene/shapes { Shot }
 
@@ -32,17 +30,19 @@ task find_gpu {
 task play {
   run while @has_gpu == true and @screen is some(canvas)
 
-  scene = Scene.of(City(1, id => Kind.all[Int(district.containing(id)) % 3]))
+  var world = World(), last_frame = await Window.next_frame()
+  var scene = Scene.of(world.city, world.parking)
   loop {
     now = await Window.next_frame()
+    ticks = world.city.ticks
+    world.advance((now - replace(edit last_frame, now)) / 1000)
+    if world.city.ticks != ticks { scene = Scene.of(world.city, world.parking) }
+
     graphics.resize_to_display(canvas)
     @camera.screen = vec2(F32(max(canvas.client_width, 1)), F32(max(canvas.client_height, 1)))
     area = @camera.area()
-    scene.draw(canvas, Shot {
-      camera: area,
-      pixel: area.size.x / F32(canvas.width),
-      time: F32(now / 1000),
-    })
+    shot = Shot { camera: area, pixel: area.size.x / F32(canvas.width), time: F32(now / 1000) }
+    scene.draw(canvas, shot, F32(world.progress))
   }
 }
 

@@ -3,6 +3,9 @@ import shading { Rgb, srgb }
 import ../rules/junction { Kind }
 import ../rules/signal { Light }
 
+pub const moving = srgb(0xeaf6ff)
+pub const waiting = srgb(0xffa630)
+
 const timed = srgb(0xe8b86a)
 const sensing = srgb(0x35d6b4)
 const roundabout = srgb(0x948cff)

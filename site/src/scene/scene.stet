@@ -1,26 +1,70 @@
 // One tick of the city, copied to the GPU so that any number of pictures can be drawn from it.
 import browser
 import gpu
-import graphics { Frame }
-import shading { black }
+import graphics { Frame, RenderPass }
+import shading { black, vec2 }
 import ../rules/city { City }
+import ../rules/car { Car }
+import ../rules/grid
+import ./cars { Sprite }
 import ./layout
 import ./roads { Crossing }
 import ./shapes { Shot }
 
-pub type Scene { crossings: gpu.Buffer<Crossing> }
+pub type Scene { crossings: gpu.Buffer<Crossing>, sprites: gpu.Buffer<Sprite> }
 
-pub fn Scene.of(city: City) -> Scene {
-  Scene { crossings: gpu.Buffer.of(city.junctions.map(Crossing.of)) }
+// `parking` has the cars that parked at each of the last few ticks, with the latest first.
+pub fn Scene.of(city: City, parking: [List<Car>]) -> Scene {
+  Scene {
+    crossings: gpu.Buffer.of(city.junctions.map(Crossing.of)),
+    sprites: gpu.Buffer.of(sprites_of(city, parking)),
+  }
 }
 
-pub fn Scene.draw(self, canvas: HTMLCanvasElement, shot: Shot) {
+fn sprites_of(city: City, parking: [List<Car>]) -> List<Sprite> {
+  var sprites = List<Sprite>()
+  for id in 0..grid.lane_count {
+    for car in city.streets.lanes[id].cars { sprites.push(cars.sprite(car, id)) }
+  }
+
+  for age, arrivals in parking {
+    for car in arrivals {
+      sprites.push(cars.sprite(car, car.route[car.leg], ticks_parked: age + 1))
+    }
+  }
+
+  sprites
+}
+
+// `progress` goes from 0 to 1 during the tick.
+pub fn Scene.draw(self, canvas: HTMLCanvasElement, shot: Shot, progress: F32) {
   Frame(canvas).render_to_screen(black, (edit pass) => {
     pass.camera = shot.camera
-    pass.fill(pixel => {
-      at = pixel.position_2d()
-      junction = layout.nearest_junction(at)
-      @crossings.items()[junction].ground(at, at - layout.center_of(junction), shot)
-    })
+    @draw_ground(edit pass, shot)
+    @draw_cars(edit pass, shot, progress)
   })
+}
+
+fn Scene.draw_ground(self, edit pass: RenderPass, shot: Shot) {
+  pass.fill(pixel => {
+    at = pixel.position_2d()
+    junction = layout.nearest_junction(at)
+    @crossings.items()[junction].ground(at, at - layout.center_of(junction), shot)
+  })
+}
+
+// This isn't draw_quads, since that would have to find a car's place again for each of its pixels.
+fn Scene.draw_cars(self, edit pass: RenderPass, shot: Shot, progress: F32) {
+  pass.draw(
+    :triangle_strip,
+    4,
+    @sprites.size,
+    :premultiplied,
+    (corner, instance) => {
+      figure = cars.figure(@sprites.items()[instance], progress)
+      local = (vec2(F32(corner % 2), F32(corner / 2)) * 2 - 1) * cars.reach(shot)
+      (shot.camera.project(figure.at + local.rotate(figure.facing)), (figure, local))
+    },
+    (_, (figure, local), _) => figure.color(local, shot),
+  )
 }

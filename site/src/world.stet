@@ -1,0 +1,44 @@
+// The city as it's watched. This turns seconds into ticks, and keeps what a picture needs from the
+// ticks before.
+import ./rules/car { Car }
+import ./rules/city { City }
+import ./rules/district
+import ./rules/junction { Kind }
+import ./rules/rush_hour
+import ./scene/paths { parking_steps }
+
+pub const ticks_per_second = 6.0
+
+// The city runs this long before anyone sees it, so that its streets aren't empty.
+const warm_up_ticks = 240
+
+// A slow machine lets the city slow down, and doesn't try to catch up.
+const most_ticks_per_frame = 2.0
+
+// `parking` has the cars that parked at each of the last few ticks, with the latest first.
+// `progress` goes from 0 to 1 during a tick.
+pub type World {
+  pub readonly city: City,
+  pub readonly parking: List<List<Car>> = [],
+  pub readonly progress: F64 = 0.0,
+}
+
+pub fn World.new() -> World {
+  var world = World { city: City(1, id => Kind.all[Int(district.containing(id)) % 3]) }
+  for _ in 0..warm_up_ticks { world.tick() }
+  world
+}
+
+pub fn World.advance(edit self, seconds: F64) {
+  @progress += min(seconds * ticks_per_second, most_ticks_per_frame)
+  while @progress >= 1 {
+    @progress -= 1
+    @tick()
+  }
+}
+
+fn World.tick(edit self) {
+  @city.step(rush_hour.traffic_at(@city.ticks))
+  @parking.insert(0, @city.just_parked)
+  @parking.truncate(parking_steps)
+}
