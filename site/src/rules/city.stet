@@ -6,8 +6,11 @@ import ./grid { JunctionId }
 import ./gridlock { Gridlock }
 import ./junction { Junction, Kind }
 import ./signal { Phase, cycle_ticks }
-import ./streets { Streets, is_ring }
+import ./streets { Streets, is_ring, keeps_rings }
 import ./trips { Traffic }
+
+// A ring never clears, so those that were found a few ticks ago are still real.
+const ticks_between_searches = 6
 
 pub type City {
   pub readonly streets: Streets,
@@ -53,11 +56,13 @@ pub fn City.step(edit self, traffic: Traffic) {
     trips.start(edit @streets, edit @rng, @gridlock, home, traffic)
   }
 
-  @gridlock = gridlock.find(@streets)
   @ticks += 1
+  if @ticks % ticks_between_searches == 0 { @gridlock = gridlock.find(@streets) }
 }
 
 fn park_arrivals(edit streets: Streets) -> List<Car> {
+  claim keeps_rings(old streets, streets)
+
   var arrivals = List<Car>()
   for id in 0..grid.lane_count {
     if streets.park(id) is some(car) { arrivals.push(car) }

@@ -5,7 +5,7 @@ import ./movement { Heading, Movement, Turn }
 import ./roundabout { Circle }
 import ./sensing
 import ./signal { Phase, Signal }
-import ./streets { Streets }
+import ./streets { Streets, keeps_rings }
 
 pub type Kind = timed | sensing | roundabout
 pub type Junction = timed(Signal) | sensing(Signal) | roundabout(Circle)
@@ -37,6 +37,8 @@ pub fn Junction.signal(self) -> Signal? {
 }
 
 pub fn Junction.step(edit self, edit streets: Streets, id: JunctionId) {
+  claim keeps_rings(old streets, streets)
+
   match edit self {
     :timed(signal) => {
       signal.cycle()

@@ -17,17 +17,19 @@ pub type Streets {
     every car in @lanes[id].cars { car.route.get(car.leg) == id }
   }
   // Nothing can undo a ring of gridlock.
-  claim every method {
-    every ring: List<LaneId> {
-      if is_ring(old self, ring) { is_ring(self, ring) }
-    }
-  }
+  claim every method { keeps_rings(old self, self) }
 
 // Every one of these lanes is full, and its front car needs the next, all the way around.
 pub spec fn is_ring(streets: Streets, ring: [LaneId]) -> Bool {
   ring.size > 0 and every i in 0..ring.size {
     streets.lanes[ring[i]].is_full()
       and streets.lane_after(ring[i]) == ring[if i + 1 < ring.size { i + 1 } else { 0 }]
+  }
+}
+
+pub spec fn keeps_rings(before: Streets, after: Streets) -> Bool {
+  every ring: List<LaneId> {
+    if is_ring(before, ring) { is_ring(after, ring) }
   }
 }
 

@@ -18,24 +18,39 @@ const paints = [
   srgb(0xf0e2c4), srgb(0x6fc7a8), srgb(0xe88a5c), srgb(0x8796b8),
 ]
 
+// What gridlock has done to a car's lane. `stain` is how much of the car's own paint that hides.
+pub table Plight | stain: F32 {
+  free           | 0
+  stuck          | 0.9
+  on_ring        | 1
+}
+
+table standing_color(plight: Plight) -> Rgb {
+  :free    => colors.waiting
+  :stuck   => colors.stuck
+  :on_ring => colors.ring
+}
+
 // Tens of thousands of these go to the GPU at each tick, so each is packed in one word. From the
-// low end it has 14 bits of lane, 6 of spot, 3 of passage, 2 of recent moves and 3 of paint.
+// low end it has 14 bits of lane, 6 of spot, 3 of passage, 2 of moves, 3 of paint and 2 of plight.
 pub type Sprite = u32
 
 // A car that has parked goes on past spot 0, by `ticks_parked`.
-pub fn sprite(car: Car, id: LaneId, ticks_parked: Int = 0) -> Sprite {
+pub fn sprite(car: Car, id: LaneId, plight: Plight = :free, ticks_parked: Int = 0) -> Sprite {
   u32(id)
     | (u32(car.spot + parking_steps - ticks_parked) << 14)
     | (u32(Int(car.came_by)) << 20)
     | (u32(car.has_moved or ticks_parked > 0) << 23)
     | (u32(car.had_moved or ticks_parked > 1) << 24)
     | (u32(car.id % 8) << 25)
+    | (u32(Int(plight)) << 28)
 }
 
 fn bits(packed: Sprite, from: u32, count: u32) -> u32 { (packed >> from) & ((1 << count) - 1) }
 
-// A car at one moment. Its `speed` and its `opacity` go from 0 to 1.
-pub data Figure { at: Vec2, facing: Vec2, speed: F32, opacity: F32, paint: Rgb }
+// A car at one moment. Its `speed` and its `opacity` go from 0 to 1. `paint` is its body's color,
+// and `tint` is its speck's.
+pub data Figure { at: Vec2, facing: Vec2, speed: F32, opacity: F32, paint: Rgb, tint: Rgb }
 
 // `progress` goes from 0 to 1 during a tick. Blending a car's last two moves makes it pull away and
 // brake smoothly.
@@ -44,15 +59,18 @@ pub fn figure(packed: Sprite, progress: F32) -> Figure {
   (has_moved, had_moved) = (F32(bits(packed, 23, 1)), F32(bits(packed, 24, 1)))
   lag = has_moved * (1 - progress.powi(2) / 2) + had_moved * (1 - progress).powi(2) / 2
   spot = F32(bits(packed, 14, 6)) - F32(parking_steps) + lag
+  speed = shading.mix(had_moved, has_moved, progress)
+  plight = Plight.all[bits(packed, 28, 2)]
 
   // The two axles follow the path, and the body lies between them.
   (front, back) = (paths.place(id, passage, spot - 0.22), paths.place(id, passage, spot + 0.22))
   Figure {
     at: (front + back) / 2,
     facing: (front - back).normalize_or_zero(),
-    speed: shading.mix(had_moved, has_moved, progress),
+    speed,
     opacity: opacity_at(spot, passage),
-    paint: paints[bits(packed, 25, 3)],
+    paint: paints[bits(packed, 25, 3)].mix(standing_color(plight), plight.stain),
+    tint: standing_color(plight).mix(colors.moving, speed),
   }
 }
 
@@ -73,11 +91,10 @@ pub fn Figure.color(self, at: Vec2, shot: Shot) -> Rgba {
 }
 
 fn Figure.speck(self, at: Vec2, shot: Shot) -> Rgba {
-  tint = colors.waiting.mix(colors.moving, @speed)
   distance = box(at, half_body, 0.15)
   cover = shot.fill(distance)
   glow = smoothstep(shot.pixel * 2, 0, distance) * 0.035
-  (tint * (cover + glow)).with_alpha(cover)
+  (@tint * (cover + glow)).with_alpha(cover)
 }
 
 fn Figure.body(self, at: Vec2, shot: Shot) -> Rgba {

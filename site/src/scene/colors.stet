@@ -5,10 +5,12 @@ import ../rules/signal { Light }
 
 pub const moving = srgb(0xeaf6ff)
 pub const waiting = srgb(0xffa630)
+pub const stuck = srgb(0xb04a6e)
+pub const ring = srgb(0xff2e2e)
 
-const timed = srgb(0xe8b86a)
+const timed = srgb(0xa9c1e0)
 const sensing = srgb(0x35d6b4)
-const roundabout = srgb(0x948cff)
+const roundabout = srgb(0xa585ff)
 
 const red = srgb(0xff4a3d)
 const amber = srgb(0xffc233)

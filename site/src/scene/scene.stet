@@ -6,25 +6,38 @@ import shading { black, vec2 }
 import ../rules/city { City }
 import ../rules/car { Car }
 import ../rules/grid
-import ./cars { Sprite }
+import ./cars { Plight, Sprite }
 import ./layout
+import ./rings { Link }
 import ./roads { Crossing }
 import ./shapes { Shot }
 
-pub type Scene { crossings: gpu.Buffer<Crossing>, sprites: gpu.Buffer<Sprite> }
+pub type Scene {
+  crossings: gpu.Buffer<Crossing>,
+  sprites: gpu.Buffer<Sprite>,
+  links: gpu.Buffer<Link>,
+}
 
 // `parking` has the cars that parked at each of the last few ticks, with the latest first.
 pub fn Scene.of(city: City, parking: [List<Car>]) -> Scene {
   Scene {
     crossings: gpu.Buffer.of(city.junctions.map(Crossing.of)),
     sprites: gpu.Buffer.of(sprites_of(city, parking)),
+    links: gpu.Buffer.of(city.gridlock.rings.flat_map(rings.links)),
   }
 }
 
 fn sprites_of(city: City, parking: [List<Car>]) -> List<Sprite> {
+  var plights = city.gridlock.is_stuck.map(is_stuck => if is_stuck { Plight.stuck } else { :free })
+  for ring in city.gridlock.rings {
+    for id in ring { plights[id] = :on_ring }
+  }
+
   var sprites = List<Sprite>()
   for id in 0..grid.lane_count {
-    for car in city.streets.lanes[id].cars { sprites.push(cars.sprite(car, id)) }
+    for car in city.streets.lanes[id].cars {
+      sprites.push(cars.sprite(car, id, plight: plights[id]))
+    }
   }
 
   for age, arrivals in parking {
@@ -42,6 +55,12 @@ pub fn Scene.draw(self, canvas: HTMLCanvasElement, shot: Shot, progress: F32) {
     pass.camera = shot.camera
     @draw_ground(edit pass, shot)
     @draw_cars(edit pass, shot, progress)
+    pass.draw_quads(
+      @links,
+      :premultiplied,
+      link => link.quad(),
+      (pixel, link) => link.color(pixel.position_2d(), shot),
+    )
   })
 }
 
