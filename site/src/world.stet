@@ -1,5 +1,6 @@
 // The city as it's watched. This turns seconds into ticks, and keeps what a picture needs from the
 // ticks before.
+import ./brush { Patch }
 import ./rules/car { Car }
 import ./rules/city { City }
 import ./rules/district
@@ -15,6 +16,9 @@ const warm_up_ticks = 240
 // A slow machine lets the city slow down, and doesn't try to catch up.
 const most_ticks_per_frame = 2.0
 
+// Something that the viewer wants done.
+pub type Order = paint(Patch, Kind)
+
 // `parking` has the cars that parked at each of the last few ticks, with the latest first.
 // `progress` goes from 0 to 1 during a tick.
 pub type World {
@@ -27,6 +31,12 @@ pub fn World.new() -> World {
   var world = World { city: City(1, id => Kind.all[Int(district.containing(id)) % 3]) }
   for _ in 0..warm_up_ticks { world.tick() }
   world
+}
+
+pub fn World.obey(edit self, order: Order) {
+  match order {
+    :paint(patch, kind) => for id in patch.junctions() { @city.paint(id, kind) }
+  }
 }
 
 pub fn World.advance(edit self, seconds: F64) {

@@ -8,6 +8,7 @@ import ../rules/car { Car }
 import ../rules/grid
 import ./cars { Plight, Sprite }
 import ./layout
+import ./marks { Mark }
 import ./rings { Link }
 import ./roads { Crossing }
 import ./shapes { Shot }
@@ -50,7 +51,7 @@ fn sprites_of(city: City, parking: [List<Car>]) -> List<Sprite> {
 }
 
 // `progress` goes from 0 to 1 during the tick.
-pub fn Scene.draw(self, canvas: HTMLCanvasElement, shot: Shot, progress: F32) {
+pub fn Scene.draw(self, canvas: HTMLCanvasElement, shot: Shot, progress: F32, marks: [Mark]) {
   Frame(canvas).render_to_screen(black, (edit pass) => {
     pass.camera = shot.camera
     @draw_ground(edit pass, shot)
@@ -60,6 +61,12 @@ pub fn Scene.draw(self, canvas: HTMLCanvasElement, shot: Shot, progress: F32) {
       :premultiplied,
       link => link.quad(),
       (pixel, link) => link.color(pixel.position_2d(), shot),
+    )
+    pass.draw_quads(
+      gpu.Buffer.of(marks),
+      :alpha,
+      mark => mark.quad(shot),
+      (pixel, mark) => mark.color_at(pixel.position_2d(), shot),
     )
   })
 }

@@ -1,0 +1,63 @@
+// What the viewer has chosen, and what their pointer is doing.
+import shading { Vec2, vec2 }
+import extra/gestures { Motion }
+import ../brush { Patch, Reach }
+import ../camera { Camera }
+import ../rules/grid { JunctionId }
+import ../rules/junction { Kind }
+import ../world { Order }
+
+// With no `paint`, a drag moves the map.
+pub var paint: Kind? = :sensing
+pub var reach = Reach.nine
+pub var camera = Camera {}
+pub var hovered: JunctionId? = none
+
+var orders: List<Order> = []
+var pointers = gestures.Pointers()
+var is_painting = false
+
+pub fn choose_paint(kind: Kind?) { @paint = kind }
+pub fn choose_reach(chosen: Reach) { @reach = chosen }
+pub fn move_camera(motion: Motion) { @camera.follow(motion) }
+
+pub fn resize_map(size: Vec2) {
+  if @camera.screen != size { @camera.screen = size }
+}
+
+// An order waits here until the next frame.
+pub fn send(order: Order) { @orders.push(order) }
+pub fn take_orders() -> List<Order> { replace(edit @orders, []) }
+
+pub fn press(event: PointerEvent) {
+  @pointers.press(event)
+  @is_painting = @paint is not none and event.button == 0 and @pointers.count() == 1
+  hover(event)
+
+  // A finger may be the first of a pinch, so it doesn't paint until it moves or lifts.
+  if not event.touch { stroke(Motion { x: event.x, y: event.y }) }
+}
+
+pub fn move(event: PointerEvent) {
+  hover(event)
+  motion = @pointers.move(event) else return
+  if @is_painting { stroke(motion) } else { move_camera(motion) }
+}
+
+pub fn lift(event: PointerEvent) {
+  if @pointers.lift(event) { stroke(Motion { x: event.x, y: event.y }) }
+}
+
+pub fn cancel(event: PointerEvent) { @pointers.cancel(event) }
+pub fn leave() { @hovered = none }
+
+fn hover(event: PointerEvent) { @hovered = brush.junction_under(on_map(event.x, event.y)) }
+
+fn stroke(motion: Motion) {
+  if not @is_painting { return }
+  kind = @paint else return
+  from = on_map(motion.x - motion.dx, motion.y - motion.dy)
+  for patch in @reach.along(from, on_map(motion.x, motion.y)) { send(:paint(patch, kind)) }
+}
+
+fn on_map(x: F64, y: F64) -> Vec2 { @camera.to_map(vec2(F32(x), F32(y))) }

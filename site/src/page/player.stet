@@ -1,0 +1,84 @@
+// Runs the world, and draws it on each frame.
+import browser
+import gpu
+import graphics
+import shading { Camera2d, Vec2, vec2 }
+import ../scene/colors
+import ../scene/layout { center_of, pitch }
+import ../scene/marks { Mark }
+import ../scene/scene { Scene }
+import ../scene/shapes { Shot }
+import ../world { World }
+import ./controls
+
+pub var has_gpu: Bool? = none
+var map: HTMLCanvasElement? = none
+var is_scene_stale = true
+
+pub fn show_map_on(canvas: HTMLCanvasElement) { @map = canvas }
+
+// A browser may take its GPU away, as after a long sleep, and then have none for a while.
+task find_gpu {
+  loop {
+    @has_gpu = await gpu.start()
+    if @has_gpu == true {
+      await gpu.lost()
+      @has_gpu = none
+      @is_scene_stale = true
+    }
+
+    await sleep(2s)
+  }
+}
+
+// The world is kept on the CPU, so it just waits while there's no GPU.
+task play {
+  var world = World(), scene: Scene? = none
+  var last_frame = await Window.next_frame()
+  loop {
+    now = await Window.next_frame()
+    seconds = (now - replace(edit last_frame, now)) / 1000
+    if @has_gpu != true { continue }
+
+    update(edit world, seconds)
+    if replace(edit @is_scene_stale, false) { scene = Scene.of(world.city, world.parking) }
+    if scene is some(current) { draw(current, world, F32(now / 1000)) }
+  }
+}
+
+fn update(edit world: World, seconds: F64) {
+  (orders, ticks) = (controls.take_orders(), world.city.ticks)
+  for order in orders { world.obey(order) }
+  world.advance(seconds)
+  if orders.is_empty() and world.city.ticks == ticks { return }
+
+  @is_scene_stale = true
+}
+
+fn draw(scene: Scene, world: World, time: F32) {
+  canvas = @map else return
+  controls.resize_map(fit(canvas))
+  scene.draw(
+    canvas,
+    shot_of(controls.camera.area(), canvas, time),
+    F32(world.progress),
+    brush_marks(),
+  )
+}
+
+// Gives a canvas as many pixels as it covers, and returns its size on the page.
+fn fit(canvas: HTMLCanvasElement) -> Vec2 {
+  graphics.resize_to_display(canvas)
+  vec2(F32(max(canvas.client_width, 1)), F32(max(canvas.client_height, 1)))
+}
+
+fn shot_of(area: Camera2d, canvas: HTMLCanvasElement, time: F32) -> Shot {
+  Shot { camera: area, pixel: area.size.x / F32(canvas.width), time }
+}
+
+fn brush_marks() -> List<Mark> {
+  (some(kind), some(junction)) = (controls.paint, controls.hovered) else return []
+  patch = controls.reach.around(junction)
+  (from, to) = (center_of(patch.first), center_of(patch.last))
+  [Mark { from, to, margin: pitch / 2, color: colors.of_kind(kind), wash: 0.03 }]
+}

@@ -1,0 +1,60 @@
+// The brushes, above the map.
+import icons { Icon }
+import ../brush { Reach }
+import ../rules/junction { Kind }
+import ./controls
+
+pub table title(kind: Kind) -> Str {
+  :timed      => "Timed lights"
+  :sensing    => "Sensing lights"
+  :roundabout => "Roundabouts"
+}
+
+table explanation(kind: Kind) -> Str {
+  :timed      => "They go through a fixed cycle, whoever is waiting."
+  :sensing    => "They favor the longest queues that have the most room ahead."
+  :roundabout => "Drivers wait for a gap in the circle."
+}
+
+table icon(kind: Kind) -> icons.Drawing {
+  :timed      => icons.clock
+  :sensing    => icons.eye
+  :roundabout => icons.refresh_ccw
+}
+
+pub view Toolbar() {
+  <div class="toolbar">
+    <div class="paints" role="group" aria-label="Paint">
+      for kind in Kind.all {
+        <button
+          class="paint {kind.name}"
+          aria-pressed={controls.paint == kind}
+          data-tip={explanation(kind)}
+          on.click={controls.choose_paint(kind)}
+        >
+          <Icon name={icon(kind)}/>
+          {title(kind)}
+        </button>
+      }
+      <button
+        class="paint"
+        aria-pressed={controls.paint is none}
+        data-tip="Drag the map. The right button or two fingers can always do that."
+        on.click={controls.choose_paint(none)}
+      >
+        <Icon name={icons.hand}/>
+        "Move"
+      </button>
+    </div>
+    <div class="row">
+      <small class="muted">"Brush"</small>
+      <div class="segmented" role="group" aria-label="Brush size">
+        for reach in Reach.all {
+          <button aria-pressed={controls.reach == reach} on.click={controls.choose_reach(reach)}>
+            {reach.title}
+          </button>
+        }
+      </div>
+    </div>
+  </div>
+}
