@@ -18,7 +18,7 @@
 .roundabout { --tint: #a585ff; }
 
 body { margin: 0; background: var(--panel); }
-main { display: grid; grid-template: auto minmax(0, 1fr) / 320px minmax(0, 1fr); height: 100dvh; }
+main { display: grid; grid-template: auto minmax(0, 1fr) / 320px minmax(0, 1fr); height: 100dvh; background: none; }
 main > header { padding: 14px 16px 10px; }
 h1 { margin: 0 0 4px; font-size: 1.3rem; }
 header p { margin: 0; color: var(--muted-foreground); line-height: 1.35; }
@@ -26,7 +26,7 @@ header p { margin: 0; color: var(--muted-foreground); line-height: 1.35; }
 .stage {
   grid-area: 1 / 2 / 3;
   display: grid;
-  grid-template: auto minmax(0, 1fr) / minmax(0, 1fr);
+  grid-template: auto minmax(0, 1fr) auto / minmax(0, 1fr);
   border-left: 1px solid var(--rule);
 }
 .toolbar { display: flex; flex-wrap: wrap; justify-content: space-between; gap: 8px; padding: 10px 14px; }
@@ -43,9 +43,42 @@ header p { margin: 0; color: var(--muted-foreground); line-height: 1.35; }
 #map { position: absolute; width: 100%; height: 100%; outline-offset: -2px; cursor: crosshair; touch-action: none; }
 .no-gpu { position: absolute; inset: 45% 0 auto; text-align: center; }
 
+.district {
+  position: absolute;
+  translate: -50% -50%;
+  padding: 0 9px;
+  border-radius: 10px;
+  font-size: 12px;
+  line-height: 18px;
+  white-space: nowrap;
+  color: #dfe8f5;
+  background: #060c18e6;
+  pointer-events: none;
+}
+.district span { font-variant-numeric: tabular-nums; opacity: 0.8; }
+.district.locked { color: white; background: #c4161f; }
+
+.key { display: flex; flex-wrap: wrap; justify-content: center; gap: 2px 20px; margin: 0; padding: 6px 14px; }
+.key li { display: flex; align-items: center; gap: 6px; margin: 0; font-size: 12px; color: var(--muted-foreground); }
+.key li::before { content: ""; width: 12px; height: 6px; border-radius: 3px; }
+.key .moving::before { background: var(--moving); }
+.key .waiting::before { background: var(--waiting); }
+.key .stuck::before { background: var(--stuck); }
+.key .ring::before { height: 12px; border: 2px solid var(--gridlock); }
+
+aside { overflow-y: auto; }
+aside section { display: grid; gap: 8px; padding: 12px 16px; border-top: 1px solid var(--rule); }
+.figures { display: grid; grid-template-columns: repeat(3, 1fr); gap: 4px; margin: 0; }
+.figures > div { display: block; }
+.figures dt { font-size: 11.5px; font-weight: normal; white-space: nowrap; color: var(--muted-foreground); }
+.figures dd { margin: 0; font-size: 17px; font-weight: 600; font-variant-numeric: tabular-nums; color: var(--tint, inherit); }
+.alarm { --tint: #ff6b6b; }
+.toasts { --toasts-inset: auto auto 1rem 1rem; max-width: 288px; }
+
 @media (max-width: 760px) {
   main { display: block; height: auto; }
   .stage { border: none; }
   .map { height: min(78vw, 70dvh); }
+  .district { padding: 0 5px; font-size: 8px; line-height: 12px; }
   .paint { flex: 1 0 40%; }
 }

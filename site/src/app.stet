@@ -1,6 +1,8 @@
 // The page. rules/ has the traffic, scene/ draws it, and page/ has the controls around it.
+import widgets/toasts
 import widgets/tooltips
-import ./page/city_map { CityMap }
+import ./page/city_map { CityMap, MapKey }
+import ./page/scoreboard { Scoreboard }
 import ./page/toolbar { Toolbar }
 
 view Page() {
@@ -11,7 +13,9 @@ view Page() {
         "Rush hour is building. Brush new junctions onto the map, and see which districts lock solid."
       </p>
     </header>
-    <div class="stage"><Toolbar/><CityMap/></div>
+    <div class="stage"><Toolbar/><CityMap/><MapKey/></div>
+    <aside><Scoreboard/></aside>
+    <toasts.ToastList/>
     <tooltips.Tooltips/>
   </main>
 }

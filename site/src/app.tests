@@ -1,5 +1,5 @@
 import shading { Vec2, vec2 }
-import test_tabs { BrowserTab, TestColor, css, open_blank_tab, open_tab, wait }
+import test_tabs { BrowserTab, TestColor, becomes_true, css, open_blank_tab, open_tab, wait }
 import ./rules/grid
 import ./rules/junction { Kind }
 import ./scene/layout
@@ -17,8 +17,11 @@ fn open_city() -> BrowserTab {
   tab.set_frame_rate(4)
   tab.visit("/")
   tab.set_gpu_drawing(false)
-  corner = tab.bounding_box(map)
-  tab.resize((corner.x + 1098).to_int_clamped(), (corner.y + 738.5).to_int_clamped())
+  usual = tab.bounding_box(map)
+  tab.resize(
+    (1280 + 1110 - usual.width).to_int_clamped(),
+    (800 + 750 - usual.height).to_int_clamped(),
+  )
   wait(500ms)
   tab
 }
@@ -29,13 +32,13 @@ fn look(tab: BrowserTab) {
   tab.set_gpu_drawing(false)
 }
 
-// Before any zoom, the whole city fits at two pixels to a unit, with a margin of 12 units.
+// Before any zoom, the whole city fits at two pixels to a unit, with a margin of 15 units.
 fn color_on_map(tab: BrowserTab, at: Vec2) -> TestColor {
-  tab.color_at(map, F64(at.x + 12) * 2, F64(at.y + 12) * 2)
+  tab.color_at(map, F64(at.x + 15) * 2, F64(at.y + 15) * 2)
 }
 
 fn point_on_map(tab: BrowserTab, at: Vec2) {
-  tab.point_at(map, F64(at.x + 12) * 2, F64(at.y + 12) * 2)
+  tab.point_at(map, F64(at.x + 15) * 2, F64(at.y + 15) * 2)
 }
 
 fn is_red(color: TestColor) -> Bool { color.r > 230 and color.g < 110 and color.b < 110 }
@@ -84,12 +87,18 @@ test "each block of a ring is outlined in red once it has locked, and not before
   })
 
   tab = open_city()
+  opened = Clock.now()
   look(tab)
   expect sidewalks.size >= 4 and not sidewalks.any(at => is_red(color_on_map(tab, at)))
 
-  wait(113s)
+  expect becomes_true(110s, () => tab.has_text(css("body"), "has locked solid."))
+  wait(113s - (Clock.now() - opened))
   look(tab)
   expect sidewalks.all(at => is_red(color_on_map(tab, at)))
+
+  names = twin.census.locked.map(place => "{place.title} locked")
+  expect tab.texts(css(".district.locked")) == names
+  expect tab.texts(css(".totals dd"))[2] == "{names.size} of 12"
 
   // A car is narrower than a pixel here, so this only looks at those that have stuck cars on both
   // sides, where no other can be passing.

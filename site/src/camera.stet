@@ -6,7 +6,7 @@ import ./scene/layout { city_size }
 pub const most_zoom: F32 = 24
 
 // The city, with some sea around it.
-const whole_map = city_size + 24
+const whole_map = city_size + 30
 
 // At a `zoom` of 1, the whole city just fits. `screen` is the canvas's size in CSS pixels.
 pub data Camera { center: Vec2 = city_size / 2, zoom: F32 = 1, screen: Vec2 = vec2(1, 1) }

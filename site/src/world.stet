@@ -2,13 +2,14 @@
 // ticks before.
 import ./brush { Patch }
 import ./rules/car { Car }
+import ./rules/census { Census }
 import ./rules/city { City }
 import ./rules/district
 import ./rules/junction { Kind }
 import ./rules/rush_hour
 import ./scene/paths { parking_steps }
 
-pub const ticks_per_second = 6.0
+pub const ticks_per_second = 6
 
 // The city runs this long before anyone sees it, so that its streets aren't empty.
 const warm_up_ticks = 240
@@ -23,6 +24,7 @@ pub type Order = paint(Patch, Kind)
 // `progress` goes from 0 to 1 during a tick.
 pub type World {
   pub readonly city: City,
+  pub readonly census: Census = Census.empty(),
   pub readonly parking: List<List<Car>> = [],
   pub readonly progress: F64 = 0.0,
 }
@@ -40,7 +42,7 @@ pub fn World.obey(edit self, order: Order) {
 }
 
 pub fn World.advance(edit self, seconds: F64) {
-  @progress += min(seconds * ticks_per_second, most_ticks_per_frame)
+  @progress += min(seconds * F64(ticks_per_second), most_ticks_per_frame)
   while @progress >= 1 {
     @progress -= 1
     @tick()
@@ -51,4 +53,5 @@ fn World.tick(edit self) {
   @city.step(rush_hour.traffic_at(@city.ticks))
   @parking.insert(0, @city.just_parked)
   @parking.truncate(parking_steps)
+  if @city.ticks % ticks_per_second == 0 { @census = Census.of(@city) }
 }

@@ -1,10 +1,15 @@
 // The map, and what lies over it.
 import browser
+import shading { vec2 }
 import extra/gestures { Motion }
 import extra/zoomable/buttons
 import ../camera { most_zoom }
+import ../rules/district { District }
+import ../scene/layout { center_of, pitch }
 import ./controls
 import ./player
+import ./readings
+import ./scoreboard { speed_text }
 
 pub view CityMap() {
   live size = controls.camera.screen.to_f64()
@@ -27,6 +32,7 @@ pub view CityMap() {
         if gestures.key(event, @size.x, @size.y) is some(motion) { controls.move_camera(motion) }
       }
     ></canvas>
+    for place in District.all { <DistrictLabel place={place}/> }
     <buttons.Buttons
       can_zoom_in={controls.camera.zoom < most_zoom}
       can_zoom_out={controls.camera.zoom > 1}
@@ -34,4 +40,28 @@ pub view CityMap() {
     />
     if player.has_gpu == false { <p class="no-gpu">"This page needs WebGPU."</p> }
   </div>
+}
+
+// It lies on the water along the district's north side.
+view DistrictLabel(place: District) {
+  live middle = center_of(place.junction_at(district.columns / 2, 0))
+  live at = controls.camera.to_screen(@middle - vec2(0, pitch / 2)).to_f64()
+  live is_locked = readings.census.locked.has(place)
+
+  <div class="district" class.locked={@is_locked} style.left="{@at.x}px" style.top="{@at.y}px">
+    <b>{place.title}</b>
+    " "
+    <span>
+      if @is_locked { "locked" } else { {speed_text(readings.census.in_district(place))} }
+    </span>
+  </div>
+}
+
+pub view MapKey() {
+  <ul class="key" aria-label="Key to the map">
+    <li class="moving">"Moving"</li>
+    <li class="waiting">"Waiting"</li>
+    <li class="stuck">"Stuck behind a ring"</li>
+    <li class="ring">"A ring of full blocks, each waiting for the next"</li>
+  </ul>
 }

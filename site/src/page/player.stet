@@ -10,6 +10,7 @@ import ../scene/scene { Scene }
 import ../scene/shapes { Shot }
 import ../world { World }
 import ./controls
+import ./readings
 
 pub var has_gpu: Bool? = none
 var map: HTMLCanvasElement? = none
@@ -53,6 +54,7 @@ fn update(edit world: World, seconds: F64) {
   if orders.is_empty() and world.city.ticks == ticks { return }
 
   @is_scene_stale = true
+  readings.read(world)
 }
 
 fn draw(scene: Scene, world: World, time: F32) {

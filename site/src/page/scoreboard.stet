@@ -1,0 +1,31 @@
+// How the city is doing.
+import ../rules/census { Tally }
+import ../rules/district { District }
+import ../rules/junction { Kind }
+import ./readings
+import ./toolbar
+
+pub fn speed_text(tally: Tally) -> Text {
+  if tally.speed() is some(speed) { "{speed.to_fixed(0)} km/h" } else { "no cars" }
+}
+
+pub view Scoreboard() {
+  <section aria-label="How the city is doing">
+    <dl class="figures totals">
+      <div><dt>"Cars out"</dt><dd>{readings.census.cars.with_commas()}</dd></div>
+      <div><dt>"Arrived"</dt><dd>{readings.census.arrived.with_commas()}</dd></div>
+      <div class.alarm={not readings.census.locked.is_empty()}>
+        <dt>"Districts locked"</dt>
+        <dd>"{readings.census.locked.size} of {District.all.size}"</dd>
+      </div>
+    </dl>
+    <dl class="figures speeds">
+      for kind in Kind.all {
+        <div class="{kind.name}">
+          <dt>{toolbar.title(kind)}</dt>
+          <dd>{speed_text(readings.census.at_kind(kind))}</dd>
+        </div>
+      }
+    </dl>
+  </section>
+}
