@@ -68,6 +68,7 @@ header p { margin: 0; color: var(--muted-foreground); line-height: 1.35; }
 
 aside { overflow-y: auto; }
 aside section { display: grid; gap: 8px; padding: 12px 16px; border-top: 1px solid var(--rule); }
+.spread { display: flex; align-items: center; justify-content: space-between; gap: 8px; }
 .figures { display: grid; grid-template-columns: repeat(3, 1fr); gap: 4px; margin: 0; }
 .figures > div { display: block; }
 .figures dt { font-size: 11.5px; font-weight: normal; white-space: nowrap; color: var(--muted-foreground); }

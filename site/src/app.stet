@@ -2,6 +2,7 @@
 import widgets/toasts
 import widgets/tooltips
 import ./page/city_map { CityMap, MapKey }
+import ./page/dials { Dials }
 import ./page/scoreboard { Scoreboard }
 import ./page/toolbar { Toolbar }
 
@@ -14,7 +15,7 @@ view Page() {
       </p>
     </header>
     <div class="stage"><Toolbar/><CityMap/><MapKey/></div>
-    <aside><Scoreboard/></aside>
+    <aside><Dials/><Scoreboard/></aside>
     <toasts.ToastList/>
     <tooltips.Tooltips/>
   </main>

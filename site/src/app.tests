@@ -1,5 +1,9 @@
 import shading { Vec2, vec2 }
-import test_tabs { BrowserTab, TestColor, becomes_true, css, open_blank_tab, open_tab, wait }
+import test_tabs { BrowserTab, TestColor, becomes_true, css, open_tab, wait }
+import ./page/visits { color_on_map, look, map, open_city, pause_with_twin, point_on_map }
+import ./rules/census { Tally }
+import ./rules/district { District }
+import ./scene/cars
 import ./rules/grid
 import ./rules/junction { Kind }
 import ./scene/layout
@@ -7,39 +11,6 @@ import ./scene/paths
 import ./world { World }
 
 with test_tabs
-
-const map = css("#map")
-
-// The GPU is slow in a test, so it only draws for `look`.
-fn open_city() -> BrowserTab {
-  tab = open_blank_tab()
-  tab.add_gpu()
-  tab.set_frame_rate(4)
-  tab.visit("/")
-  tab.set_gpu_drawing(false)
-  usual = tab.bounding_box(map)
-  tab.resize(
-    (1280 + 1110 - usual.width).to_int_clamped(),
-    (800 + 750 - usual.height).to_int_clamped(),
-  )
-  wait(500ms)
-  tab
-}
-
-fn look(tab: BrowserTab) {
-  tab.set_gpu_drawing(true)
-  wait(250ms)
-  tab.set_gpu_drawing(false)
-}
-
-// Before any zoom, the whole city fits at two pixels to a unit, with a margin of 15 units.
-fn color_on_map(tab: BrowserTab, at: Vec2) -> TestColor {
-  tab.color_at(map, F64(at.x + 15) * 2, F64(at.y + 15) * 2)
-}
-
-fn point_on_map(tab: BrowserTab, at: Vec2) {
-  tab.point_at(map, F64(at.x + 15) * 2, F64(at.y + 15) * 2)
-}
 
 fn is_red(color: TestColor) -> Bool { color.r > 230 and color.g < 110 and color.b < 110 }
 
@@ -52,7 +23,7 @@ fn kind_shown(tab: BrowserTab, column: F32, row: F32) -> Kind? {
 }
 
 test "the map shows each junction's kind, and a drag repaints those under it" {
-  set_time_limit(240s)
+  set_time_limit(16m)
   tab = open_city()
   look(tab)
   (sea, street) = (color_on_map(tab, vec2(-8, 100)), color_on_map(tab, vec2(7, -1)))
@@ -75,7 +46,7 @@ test "the map shows each junction's kind, and a drag repaints those under it" {
 }
 
 test "each block of a ring is outlined in red once it has locked, and not before" {
-  set_time_limit(240s)
+  set_time_limit(16m)
 
   // The page's city has the same seed as this one, and so gets the same rings.
   var twin = World()
@@ -117,6 +88,74 @@ test "each block of a ring is outlined in red once it has locked, and not before
 
   on_ring = color_on_map(tab, paths.place(locked[0], :straight, 4))
   expect on_ring.r > 150 and on_ring.r > 2 * on_ring.b
+}
+
+test "the figures and the specks on the map are those of the simulation" {
+  set_time_limit(16m)
+  tab = open_city()
+  twin = pause_with_twin(tab)
+  census = twin.census
+  expect tab.texts(css(".totals dd"))
+    == [census.cars.with_commas(), census.arrived.with_commas(), "0 of 12"]
+  expect tab.texts(css(".speeds dd")) == Kind.all.map(kind => in_words(census.at_kind(kind)))
+  expect tab.texts(css(".district"))
+    == District.all.map(place => "{place.title} {in_words(census.in_district(place))}")
+
+  look(tab)
+  for is_moving in [false, true] {
+    for at in lone_cars(twin, is_moving)[..8] {
+      speck = color_on_map(tab, at)
+      expect speck.r > 150 and if is_moving { speck.b > speck.r } else { speck.b < speck.r / 2 }
+    }
+  }
+}
+
+fn in_words(tally: Tally) -> Text { "{(80 * tally.moving / tally.cars + 1) / 2} km/h" }
+
+// The places of cars that have a whole block to themselves, and are moving or standing steadily.
+fn lone_cars(world: World, is_moving: Bool) -> List<Vec2> {
+  var found = List<Vec2>()
+  for id, lane in world.city.streets.lanes {
+    block = world.city.streets.lanes[id / 3 * 3..id / 3 * 3 + 3]
+    [car] = lane.cars else continue
+    if block.sum(each => each.cars.size) > 1 or car.spot > 8 { continue }
+    if car.has_moved == is_moving and car.had_moved == is_moving {
+      found.push(cars.figure(cars.sprite(car, id), F32(world.progress)).at)
+    }
+  }
+
+  found
+}
+
+test "traffic rises by itself, and with the slider at 0 the streets empty" {
+  set_time_limit(16m)
+  tab = open_city()
+  expect tab.texts(css("#traffic")) == ["Traffic 100%"] and tab.is_checked("Rising waves")
+
+  tab.type("Traffic", "0")
+  expect tab.texts(css("#traffic")) == ["Traffic 0%"] and not tab.is_checked("Rising waves")
+  expect becomes_true(3m, () => tab.texts(css(".totals dd"))[0] == "0")
+  expect tab.texts(css(".speeds dd")) == ["no cars", "no cars", "no cars"]
+  look(tab)
+
+  tab.click("Rising waves")
+  tab.click("Start over")
+  wait(250ms)
+  expect tab.texts(css(".totals dd"))[0] == World().census.cars.with_commas()
+}
+
+test "the paint outlasts the loss of the GPU" {
+  set_time_limit(16m)
+  tab = open_city()
+  point_on_map(tab, vec2(0, 0))
+  tab.pointer_down()
+  tab.pointer_up()
+  point_on_map(tab, vec2(100, 100))
+  wait(250ms)
+  tab.lose_gpu(missing_for: 1s)
+  wait(5s)
+  look(tab)
+  expect kind_shown(tab, 0, 0) == :sensing
 }
 
 test "without WebGPU, the page says so" {

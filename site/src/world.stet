@@ -7,9 +7,12 @@ import ./rules/city { City }
 import ./rules/district
 import ./rules/junction { Kind }
 import ./rules/rush_hour
+import ./rules/trips { Traffic }
 import ./scene/paths { parking_steps }
 
 pub const ticks_per_second = 6
+
+const seed = 1
 
 // The city runs this long before anyone sees it, so that its streets aren't empty.
 const warm_up_ticks = 240
@@ -18,11 +21,12 @@ const warm_up_ticks = 240
 const most_ticks_per_frame = 2.0
 
 // Something that the viewer wants done.
-pub type Order = paint(Patch, Kind)
+pub type Order = paint(Patch, Kind) | start_over
 
 // `parking` has the cars that parked at each of the last few ticks, with the latest first.
-// `progress` goes from 0 to 1 during a tick.
+// `progress` goes from 0 to 1 during a tick. With no `held_traffic`, it comes in waves.
 pub type World {
+  pub held_traffic: Traffic? = none,
   pub readonly city: City,
   pub readonly census: Census = Census.empty(),
   pub readonly parking: List<List<Car>> = [],
@@ -30,7 +34,11 @@ pub type World {
 }
 
 pub fn World.new() -> World {
-  var world = World { city: City(1, id => Kind.all[Int(district.containing(id)) % 3]) }
+  warmed_up(City(seed, id => Kind.all[Int(district.containing(id)) % Kind.all.size]), none)
+}
+
+fn warmed_up(take city: City, held_traffic: Traffic?) -> World {
+  var world = World { city, held_traffic }
   for _ in 0..warm_up_ticks { world.tick() }
   world
 }
@@ -38,6 +46,7 @@ pub fn World.new() -> World {
 pub fn World.obey(edit self, order: Order) {
   match order {
     :paint(patch, kind) => for id in patch.junctions() { @city.paint(id, kind) }
+    :start_over => self = warmed_up(City(seed, id => @city.junctions[id].kind()), @held_traffic)
   }
 }
 
@@ -50,7 +59,7 @@ pub fn World.advance(edit self, seconds: F64) {
 }
 
 fn World.tick(edit self) {
-  @city.step(rush_hour.traffic_at(@city.ticks))
+  @city.step(@held_traffic else rush_hour.traffic_at(@city.ticks))
   @parking.insert(0, @city.just_parked)
   @parking.truncate(parking_steps)
   if @city.ticks % ticks_per_second == 0 { @census = Census.of(@city) }

@@ -5,7 +5,18 @@ import ../brush { Patch, Reach }
 import ../camera { Camera }
 import ../rules/grid { JunctionId }
 import ../rules/junction { Kind }
+import ../rules/trips { Traffic }
 import ../world { Order }
+
+pub table Pace | title: Str | factor: F64 {
+  paused       | "Pause"    | 0
+  slow         | "Slow"     | 0.3
+  normal       | "Play"     | 1
+  fast         | "Fast"     | 4
+}
+
+pub var pace = Pace.normal
+pub var held_traffic: Traffic? = none
 
 // With no `paint`, a drag moves the map.
 pub var paint: Kind? = :sensing
@@ -17,6 +28,8 @@ var orders: List<Order> = []
 var pointers = gestures.Pointers()
 var is_painting = false
 
+pub fn choose_pace(chosen: Pace) { @pace = chosen }
+pub fn hold_traffic(level: Traffic?) { @held_traffic = level }
 pub fn choose_paint(kind: Kind?) { @paint = kind }
 pub fn choose_reach(chosen: Reach) { @reach = chosen }
 pub fn move_camera(motion: Motion) { @camera.follow(motion) }

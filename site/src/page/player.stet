@@ -49,8 +49,9 @@ task play {
 
 fn update(edit world: World, seconds: F64) {
   (orders, ticks) = (controls.take_orders(), world.city.ticks)
+  world.held_traffic = controls.held_traffic
   for order in orders { world.obey(order) }
-  world.advance(seconds)
+  world.advance(seconds * controls.pace.factor)
   if orders.is_empty() and world.city.ticks == ticks { return }
 
   @is_scene_stale = true

@@ -1,9 +1,13 @@
 // The figures that the page shows, which the player copies here from the world.
 import widgets/toasts
 import ../rules/census { Census }
+import ../rules/rush_hour
 import ../world { World }
 
 pub var census = Census.empty()
+
+// The traffic that there would be if the viewer left it alone.
+pub var wave = rush_hour.traffic_at(0)
 
 pub fn read(world: World) {
   for place in world.census.locked {
@@ -13,4 +17,5 @@ pub fn read(world: World) {
   }
 
   @census = world.census
+  @wave = rush_hour.traffic_at(world.city.ticks)
 }

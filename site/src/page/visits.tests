@@ -1,0 +1,54 @@
+// Helpers for the tests that open the page.
+import shading { Vec2 }
+import test_tabs { BrowserTab, TestColor, css, open_blank_tab, wait }
+import ../world { World }
+
+pub const map = css("#map")
+
+// The GPU is slow in a test, so it only draws for `look`.
+pub fn open_city() -> BrowserTab {
+  tab = open_blank_tab()
+  tab.add_gpu()
+  tab.set_frame_rate(4)
+  tab.visit("/")
+  tab.set_gpu_drawing(false)
+  usual = tab.bounding_box(map)
+  tab.resize(
+    (1280 + 1110 - usual.width).to_int_clamped(),
+    (800 + 750 - usual.height).to_int_clamped(),
+  )
+  wait(500ms)
+  tab
+}
+
+pub fn look(tab: BrowserTab) {
+  tab.set_gpu_drawing(true)
+  wait(250ms)
+  tab.set_gpu_drawing(false)
+}
+
+// Before any zoom, the whole city fits at two pixels to a unit, with a margin of 15 units.
+pub fn color_on_map(tab: BrowserTab, at: Vec2) -> TestColor {
+  tab.color_at(map, F64(at.x + 15) * 2, F64(at.y + 15) * 2)
+}
+
+pub fn point_on_map(tab: BrowserTab, at: Vec2) {
+  tab.point_at(map, F64(at.x + 15) * 2, F64(at.y + 15) * 2)
+}
+
+// Pauses the page, and returns a world that's at the same moment. It has the same seed, so the
+// figures that the page shows are enough to tell when it has caught up.
+pub fn pause_with_twin(tab: BrowserTab) -> World {
+  // The figures change each second, which is as a tick begins.
+  first = tab.texts(css(".totals dd"))
+  while tab.texts(css(".totals dd")) == first { wait(250ms) }
+  tab.click("Pause")
+
+  var twin = World()
+  while twin.census.arrived.with_commas() != tab.texts(css(".totals dd"))[1] {
+    expect twin.city.ticks < 300
+    twin.advance(0.25)
+  }
+
+  twin
+}

@@ -1,0 +1,24 @@
+import ./brush { Reach }
+
+test "starting over clears the rings, and keeps the paint" {
+  set_time_limit(120s)
+  var world = World()
+  world.held_traffic = 150
+  while world.census.locked.is_empty() { world.advance(1) }
+  world.obey(:paint(Reach.district.around(0), :roundabout))
+  kinds = world.city.junctions.map(each => each.kind())
+
+  world.held_traffic = none
+  world.obey(:start_over)
+  expect world.city.junctions.map(each => each.kind()) == kinds and kinds[0] == :roundabout
+  expect world.census.locked.is_empty() and world.city.ticks == warm_up_ticks
+}
+
+test "a second is six ticks, and a long gap between frames isn't made up" {
+  var world = World()
+  for _ in 0..8 { world.advance(0.125) }
+  expect world.city.ticks == warm_up_ticks + 6
+
+  world.advance(3600)
+  expect world.city.ticks == warm_up_ticks + 8
+}
