@@ -73,6 +73,11 @@ aside section { display: grid; gap: 8px; padding: 12px 16px; border-top: 1px sol
 .figures > div { display: block; }
 .figures dt { font-size: 11.5px; font-weight: normal; white-space: nowrap; color: var(--muted-foreground); }
 .figures dd { margin: 0; font-size: 17px; font-weight: 600; font-variant-numeric: tabular-nums; color: var(--tint, inherit); }
+figure { margin: 0; }
+figure svg { display: block; width: 100%; overflow: visible; border-bottom: 1px solid var(--rule); }
+figure polygon { fill: #17233a; }
+figure polyline { fill: none; stroke: var(--tint); stroke-width: 1.5; stroke-linejoin: round; }
+figcaption { margin-top: 2px; font-size: 11.5px; color: var(--muted-foreground); }
 .alarm { --tint: #ff6b6b; }
 .toasts { --toasts-inset: auto auto 1rem 1rem; max-width: 288px; }
 

@@ -101,6 +101,12 @@ test "the figures and the specks on the map are those of the simulation" {
   expect tab.texts(css(".district"))
     == District.all.map(place => "{place.title} {in_words(census.in_district(place))}")
 
+  for kind in Kind.all {
+    tally = census.at_kind(kind)
+    height = (64 - 64 * F64(tally.moving) / F64(tally.cars)).to_fixed(1)
+    expect tab.attribute(css("polyline.{kind.name}"), "points")?.ends_with(",{height}") == true
+  }
+
   look(tab)
   for is_moving in [false, true] {
     for at in lone_cars(twin, is_moving)[..8] {

@@ -10,7 +10,7 @@ import ./rules/rush_hour
 import ./rules/trips { Traffic }
 import ./scene/paths { parking_steps }
 
-pub const ticks_per_second = 6
+const ticks_per_second = 6
 
 const seed = 1
 
@@ -19,6 +19,11 @@ const warm_up_ticks = 240
 
 // A slow machine lets the city slow down, and doesn't try to catch up.
 const most_ticks_per_frame = 2.0
+
+const most_samples = 360
+
+// One second's traffic, and the average speed at each kind of junction.
+pub data Sample { traffic: Traffic, speeds: List<F64?> }
 
 // Something that the viewer wants done.
 pub type Order = paint(Patch, Kind) | start_over
@@ -29,6 +34,7 @@ pub type World {
   pub held_traffic: Traffic? = none,
   pub readonly city: City,
   pub readonly census: Census = Census.empty(),
+  pub readonly history: List<Sample> = [],
   pub readonly parking: List<List<Car>> = [],
   pub readonly progress: F64 = 0.0,
 }
@@ -59,8 +65,15 @@ pub fn World.advance(edit self, seconds: F64) {
 }
 
 fn World.tick(edit self) {
-  @city.step(@held_traffic else rush_hour.traffic_at(@city.ticks))
+  traffic = @held_traffic else rush_hour.traffic_at(@city.ticks)
+  @city.step(traffic)
   @parking.insert(0, @city.just_parked)
   @parking.truncate(parking_steps)
-  if @city.ticks % ticks_per_second == 0 { @census = Census.of(@city) }
+  if @city.ticks % ticks_per_second == 0 { @take_census(traffic) }
+}
+
+fn World.take_census(edit self, traffic: Traffic) {
+  @census = Census.of(@city)
+  @history.push(Sample { traffic, speeds: Kind.all.map(kind => @census.at_kind(kind).speed()) })
+  if @history.size > most_samples { _ = @history.remove(0) }
 }

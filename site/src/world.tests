@@ -22,3 +22,14 @@ test "a second is six ticks, and a long gap between frames isn't made up" {
   world.advance(3600)
   expect world.city.ticks == warm_up_ticks + 8
 }
+
+test "the history has a sample for each second, and forgets those over six minutes old" {
+  set_time_limit(120s)
+  var world = World()
+  expect world.history.size == 40 and world.history[39].traffic == 100
+  expect world.history[39].speeds == Kind.all.map(kind => world.census.at_kind(kind).speed())
+
+  world.held_traffic = 0
+  for _ in 0..4 * 361 { world.advance(0.25) }
+  expect world.history.size == 360 and world.history.all(sample => sample.traffic == 0)
+}

@@ -2,9 +2,10 @@
 import widgets/toasts
 import ../rules/census { Census }
 import ../rules/rush_hour
-import ../world { World }
+import ../world { Sample, World }
 
 pub var census = Census.empty()
+pub var history: List<Sample> = []
 
 // The traffic that there would be if the viewer left it alone.
 pub var wave = rush_hour.traffic_at(0)
@@ -16,6 +17,6 @@ pub fn read(world: World) {
     }
   }
 
-  @census = world.census
+  if @census != world.census { (@census, @history) = (world.census, world.history) }
   @wave = rush_hour.traffic_at(world.city.ticks)
 }

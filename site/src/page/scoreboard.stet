@@ -2,6 +2,7 @@
 import ../rules/census { Tally }
 import ../rules/district { District }
 import ../rules/junction { Kind }
+import ./chart { Chart }
 import ./readings
 import ./toolbar
 
@@ -27,5 +28,6 @@ pub view Scoreboard() {
         </div>
       }
     </dl>
+    <Chart/>
   </section>
 }

@@ -10,8 +10,8 @@ pub fn open_city() -> BrowserTab {
   tab = open_blank_tab()
   tab.add_gpu()
   tab.set_frame_rate(4)
-  tab.visit("/")
   tab.set_gpu_drawing(false)
+  tab.visit("/")
   usual = tab.bounding_box(map)
   tab.resize(
     (1280 + 1110 - usual.width).to_int_clamped(),
