@@ -79,7 +79,17 @@ figure polygon { fill: #17233a; }
 figure polyline { fill: none; stroke: var(--tint); stroke-width: 1.5; stroke-linejoin: round; }
 figcaption { margin-top: 2px; font-size: 11.5px; color: var(--muted-foreground); }
 .alarm { --tint: #ff6b6b; }
-.toasts { --toasts-inset: auto auto 1rem 1rem; max-width: 288px; }
+
+.lens { position: relative; }
+#lens { display: block; width: 100%; aspect-ratio: 3 / 2; border-radius: 8px; background: var(--sea); }
+.lens h2 { position: absolute; top: 6px; left: 6px; margin: 0; padding: 1px 8px; border-radius: 10px; font-size: 11.5px; background: #060c18d0; }
+.scores { grid-template-columns: repeat(4, 1fr); }
+.scores > div { padding: 1px 0; border: 1px solid var(--rule); border-radius: 6px; text-align: center; line-height: 1.3; }
+.scores .coming { border-color: #3dff7a; }
+.scores .green { --tint: #3dff7a; border-color: var(--tint); background: #3dff7a1c; }
+aside small { font-size: 11.5px; }
+
+.toasts { --toasts-inset: auto 1rem 5rem auto; }
 
 @media (max-width: 760px) {
   main { display: block; height: auto; }

@@ -2,6 +2,7 @@
 import widgets/toasts
 import widgets/tooltips
 import ./page/city_map { CityMap, MapKey }
+import ./page/close_up { CloseUp }
 import ./page/dials { Dials }
 import ./page/scoreboard { Scoreboard }
 import ./page/toolbar { Toolbar }
@@ -11,11 +12,11 @@ view Page() {
     <header>
       <h1>"Lights That Count Cars"</h1>
       <p>
-        "Rush hour is building. Brush new junctions onto the map, and see which districts lock solid."
+        "Brush new junctions onto the map, and see which districts lock solid as traffic rises."
       </p>
     </header>
     <div class="stage"><Toolbar/><CityMap/><MapKey/></div>
-    <aside><Dials/><Scoreboard/></aside>
+    <aside><Dials/><Scoreboard/><CloseUp/></aside>
     <toasts.ToastList/>
     <tooltips.Tooltips/>
   </main>

@@ -3,6 +3,7 @@ import shading { Vec2, vec2 }
 import extra/gestures { Motion }
 import ../brush { Patch, Reach }
 import ../camera { Camera }
+import ../rules/district { District }
 import ../rules/grid { JunctionId }
 import ../rules/junction { Kind }
 import ../rules/trips { Traffic }
@@ -23,6 +24,10 @@ pub var paint: Kind? = :sensing
 pub var reach = Reach.nine
 pub var camera = Camera {}
 pub var hovered: JunctionId? = none
+
+// The close-up shows the junction under the pointer, or else the last that was touched.
+var touched = District.old_town.junction_at(4, 4)
+pub live watched = @hovered else @touched
 
 var orders: List<Order> = []
 var pointers = gestures.Pointers()
@@ -46,6 +51,7 @@ pub fn press(event: PointerEvent) {
   @pointers.press(event)
   @is_painting = @paint is not none and event.button == 0 and @pointers.count() == 1
   hover(event)
+  @touched = @watched
 
   // A finger may be the first of a pinch, so it doesn't paint until it moves or lifts.
   if not event.touch { stroke(Motion { x: event.x, y: event.y }) }

@@ -2,7 +2,7 @@
 import browser
 import gpu
 import graphics
-import shading { Camera2d, Vec2, vec2 }
+import shading { Camera2d, Vec2, vec2, white }
 import ../scene/colors
 import ../scene/layout { center_of, pitch }
 import ../scene/marks { Mark }
@@ -12,11 +12,16 @@ import ../world { World }
 import ./controls
 import ./readings
 
+// How much of the map the close-up shows.
+const lens_width: F32 = 20
+
 pub var has_gpu: Bool? = none
 var map: HTMLCanvasElement? = none
+var lens: HTMLCanvasElement? = none
 var is_scene_stale = true
 
 pub fn show_map_on(canvas: HTMLCanvasElement) { @map = canvas }
+pub fn show_lens_on(canvas: HTMLCanvasElement) { @lens = canvas }
 
 // A browser may take its GPU away, as after a long sleep, and then have none for a while.
 task find_gpu {
@@ -42,8 +47,12 @@ task play {
     if @has_gpu != true { continue }
 
     update(edit world, seconds)
+    readings.inspect(world, controls.watched)
     if replace(edit @is_scene_stale, false) { scene = Scene.of(world.city, world.parking) }
-    if scene is some(current) { draw(current, world, F32(now / 1000)) }
+    if scene is some(current) {
+      draw_map(current, world, F32(now / 1000))
+      draw_lens(current, world, F32(now / 1000))
+    }
   }
 }
 
@@ -58,15 +67,20 @@ fn update(edit world: World, seconds: F64) {
   readings.read(world)
 }
 
-fn draw(scene: Scene, world: World, time: F32) {
+fn draw_map(scene: Scene, world: World, time: F32) {
   canvas = @map else return
   controls.resize_map(fit(canvas))
-  scene.draw(
-    canvas,
-    shot_of(controls.camera.area(), canvas, time),
-    F32(world.progress),
-    brush_marks(),
-  )
+  middle = center_of(controls.watched)
+  marks = brush_marks() + [Mark { from: middle, to: middle, margin: 4, color: white }]
+  scene.draw(canvas, shot_of(controls.camera.area(), canvas, time), F32(world.progress), marks)
+}
+
+fn draw_lens(scene: Scene, world: World, time: F32) {
+  canvas = @lens else return
+  on_page = fit(canvas)
+  size = on_page * (lens_width / on_page.x)
+  area = Camera2d { top_left: center_of(controls.watched) - size / 2, size }
+  scene.draw(canvas, shot_of(area, canvas, time), F32(world.progress), [])
 }
 
 // Gives a canvas as many pixels as it covers, and returns its size on the page.

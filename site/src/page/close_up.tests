@@ -1,0 +1,74 @@
+import shading { Vec2, vec2 }
+import test_tabs { BrowserTab, TestColor, css, wait }
+import ../rules/district { District }
+import ../rules/grid { JunctionId }
+import ../rules/movement
+import ../rules/sensing
+import ../scene/cars
+import ../scene/layout
+import ../world { World }
+import ./visits { look, open_city, pause_with_twin, point_on_map }
+
+with test_tabs
+
+const lens = css("#lens")
+
+// The lens is 20 units wide, and `at` is measured from its middle.
+fn color_in_lens(tab: BrowserTab, at: Vec2) -> TestColor {
+  box = tab.bounding_box(lens)
+  scale = box.width / 20
+  tab.color_at(lens, box.width / 2 + F64(at.x) * scale, box.height / 2 + F64(at.y) * scale)
+}
+
+// The cars within five units of a place, measured from it.
+fn cars_near(world: World, middle: Vec2) -> List<Vec2> {
+  var found = List<Vec2>()
+  for id, lane in world.city.streets.lanes {
+    for car in lane.cars {
+      figure = cars.figure(cars.sprite(car, id), F32(world.progress))
+      roof = figure.at - figure.facing * 0.07 - middle
+      if roof.length() < 5 and figure.opacity == 1 { found.push(roof) }
+    }
+  }
+
+  found
+}
+
+fn expect_cars_around(tab: BrowserTab, twin: World, id: JunctionId) {
+  roofs = cars_near(twin, layout.center_of(id))
+  expect roofs.size >= 3
+  for at in roofs { expect color_in_lens(tab, at).g > 110 }
+}
+
+test "the close-up shows a junction's lights, scores and cars, or its island" {
+  set_time_limit(16m)
+  tab = open_city()
+  twin = pause_with_twin(tab)
+  id = District.old_town.junctions()[30..]
+      .first_where(each => (twin.city.junctions[each].signal()?.green_for() else -1) > 1)
+    else panic("some light should be green")
+  signal = twin.city.junctions[id].signal() else panic("Old Town has lights")
+
+  point_on_map(tab, layout.center_of(id))
+  look(tab)
+  expect tab.is_visible("Sensing lights in Old Town")
+  expect tab.texts(css(".scores dd"))
+    == Phase.all.map(phase => "{sensing.queue_difference(twin.city.streets, id, phase)}")
+  expect tab.texts(css(".scores .green dt")) == [title(signal.phase)]
+  expect_cars_around(tab, twin, id)
+  for way in movement.all {
+    forward = layout.forward(way.heading)
+    at = layout.right_of(forward) * layout.lane_offset(way.turn) - forward * 2.43
+    if cars_near(twin, layout.center_of(id) + at).any(car => car.length() < 0.55) { continue }
+    bar = color_in_lens(tab, at)
+    expect if signal.light(way) == :green { bar.g > bar.r + 80 } else { bar.r > bar.g + 80 }
+  }
+
+  circle = District.corn_market.junction_at(4, 4)
+  point_on_map(tab, layout.center_of(circle))
+  look(tab)
+  expect tab.is_visible("Roundabouts in Corn Market") and tab.count(css(".scores")) == 0
+  expect_cars_around(tab, twin, circle)
+  island = color_in_lens(tab, vec2(0.7, 0))
+  expect island.b > island.g + 20 and island.r > island.g
+}
