@@ -81,8 +81,10 @@ figcaption { margin-top: 2px; font-size: 11.5px; color: var(--muted-foreground);
 .alarm { --tint: #ff6b6b; }
 
 .lens { position: relative; }
-#lens { display: block; width: 100%; aspect-ratio: 3 / 2; border-radius: 8px; background: var(--sea); }
-.lens h2 { position: absolute; top: 6px; left: 6px; margin: 0; padding: 1px 8px; border-radius: 10px; font-size: 11.5px; background: #060c18d0; }
+#lens { display: block; width: 100%; aspect-ratio: 4 / 3; border-radius: 8px; background: var(--sea); }
+.lens h2 { position: absolute; top: 6px; left: 6px; }
+.ride { position: absolute; right: 6px; bottom: 6px; display: flex; align-items: center; gap: 6px; }
+.lens h2, .ride span { margin: 0; padding: 1px 8px; border-radius: 10px; font-size: 11.5px; background: #060c18d0; }
 .scores { grid-template-columns: repeat(4, 1fr); }
 .scores > div { padding: 1px 0; border: 1px solid var(--rule); border-radius: 6px; text-align: center; line-height: 1.3; }
 .scores .coming { border-color: #3dff7a; }

@@ -62,7 +62,7 @@ test "each block of a ring is outlined in red once it has locked, and not before
   look(tab)
   expect sidewalks.size >= 4 and not sidewalks.any(at => is_red(color_on_map(tab, at)))
 
-  expect becomes_true(110s, () => tab.has_text(css("body"), "has locked solid."))
+  expect becomes_true(110s, () => tab.has_text(css("body"), "A ring of gridlock has closed"))
   wait(113s - (Clock.now() - opened))
   look(tab)
   expect sidewalks.all(at => is_red(color_on_map(tab, at)))

@@ -1,10 +1,12 @@
 // The city as it's watched. This turns seconds into ticks, and keeps what a picture needs from the
 // ticks before.
 import ./brush { Patch }
+import ./ride { Ride }
 import ./rules/car { Car }
 import ./rules/census { Census }
 import ./rules/city { City }
 import ./rules/district
+import ./rules/grid { JunctionId }
 import ./rules/junction { Kind }
 import ./rules/rush_hour
 import ./rules/trips { Traffic }
@@ -26,7 +28,7 @@ const most_samples = 360
 pub data Sample { traffic: Traffic, speeds: List<F64?> }
 
 // Something that the viewer wants done.
-pub type Order = paint(Patch, Kind) | start_over
+pub type Order = paint(Patch, Kind) | start_over | ride_from(JunctionId) | end_ride
 
 // `parking` has the cars that parked at each of the last few ticks, with the latest first.
 // `progress` goes from 0 to 1 during a tick. With no `held_traffic`, it comes in waves.
@@ -35,6 +37,7 @@ pub type World {
   pub readonly city: City,
   pub readonly census: Census = Census.empty(),
   pub readonly history: List<Sample> = [],
+  pub readonly ride: Ride? = none,
   pub readonly parking: List<List<Car>> = [],
   pub readonly progress: F64 = 0.0,
 }
@@ -53,6 +56,8 @@ pub fn World.obey(edit self, order: Order) {
   match order {
     :paint(patch, kind) => for id in patch.junctions() { @city.paint(id, kind) }
     :start_over => self = warmed_up(City(seed, id => @city.junctions[id].kind()), @held_traffic)
+    :ride_from(id) => @ride = Ride.from(@city.streets, id)
+    :end_ride => @ride = none
   }
 }
 
@@ -67,6 +72,7 @@ pub fn World.advance(edit self, seconds: F64) {
 fn World.tick(edit self) {
   traffic = @held_traffic else rush_hour.traffic_at(@city.ticks)
   @city.step(traffic)
+  @ride = @ride?.continued(@city.streets)
   @parking.insert(0, @city.just_parked)
   @parking.truncate(parking_steps)
   if @city.ticks % ticks_per_second == 0 { @take_census(traffic) }

@@ -33,3 +33,18 @@ test "the history has a sample for each second, and forgets those over six minut
   for _ in 0..4 * 361 { world.advance(0.25) }
   expect world.history.size == 360 and world.history.all(sample => sample.traffic == 0)
 }
+
+test "a ride stays with one car until that car parks" {
+  var world = World()
+  world.obey(:ride_from(district.District.foundry.junction_at(4, 4)))
+  first = copy world.ride else panic("the junction should have cars")
+  var visited = Set<Int>()
+  while world.ride is some(ride) and world.city.ticks < 2000 {
+    expect ride.car.id == first.car.id
+    visited.add(ride.lanes_left()[0])
+    world.tick()
+  }
+
+  expect visited.size == first.lanes_left().size and visited.size > 3
+  expect world.city.just_parked.any(car => car.id == first.car.id)
+}

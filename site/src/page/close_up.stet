@@ -2,6 +2,7 @@
 import browser
 import ../inspection { Inspection, Score }
 import ../rules/signal { Phase }
+import ./controls
 import ./player
 import ./readings
 import ./toolbar
@@ -33,12 +34,26 @@ pub view CloseUp() {
       if readings.inspection is some(seen) {
         <h2>"{toolbar.title(seen.kind)} in {seen.place.title}"</h2>
       }
+      <RideButton/>
     </div>
     if readings.inspection is some(seen) {
       if not seen.scores.is_empty() { <Scores scores={seen.scores}/> }
       <small class="muted">{caption(seen)}</small>
     }
   </section>
+}
+
+view RideButton() {
+  <div class="ride">
+    if readings.blocks_to_go is some(blocks) {
+      <span>"{blocks.with_noun("block", "blocks")} to go"</span>
+      <button class="small" on.click={controls.send(:end_ride)}>"Get out"</button>
+    } else {
+      <button class="small" on.click={controls.send(:ride_from(controls.watched))}>
+        "Ride along"
+      </button>
+    }
+  </div>
 }
 
 view Scores(scores: [Score]) {

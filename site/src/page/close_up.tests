@@ -6,8 +6,9 @@ import ../rules/movement
 import ../rules/sensing
 import ../scene/cars
 import ../scene/layout
+import ../scene/paths
 import ../world { World }
-import ./visits { look, open_city, pause_with_twin, point_on_map }
+import ./visits { color_on_map, look, open_city, pause_with_twin, point_on_map }
 
 with test_tabs
 
@@ -71,4 +72,27 @@ test "the close-up shows a junction's lights, scores and cars, or its island" {
   expect_cars_around(tab, twin, circle)
   island = color_in_lens(tab, vec2(0.7, 0))
   expect island.b > island.g + 20 and island.r > island.g
+}
+
+test "riding along keeps a car in the middle of the close-up, and shows its route on the map" {
+  set_time_limit(16m)
+  tab = open_city()
+  var twin = pause_with_twin(tab)
+  twin.obey(:ride_from(District.old_town.junction_at(4, 4)))
+  lanes = twin.ride?.lanes_left() else panic("the junction should have cars")
+
+  tab.click("Ride along")
+  wait(250ms)
+  expect tab.is_visible("{lanes.size} blocks to go")
+
+  tab.click("Play")
+  wait(4s)
+  look(tab)
+  expect color_in_lens(tab, vec2(0, 0)).g > 110
+  route = color_on_map(tab, paths.place(lanes[lanes.size - 1], :straight, 5))
+  expect route.b > 230 and route.r < 130
+
+  tab.click("Get out")
+  wait(250ms)
+  expect tab.is_visible("Ride along")
 }

@@ -70,17 +70,23 @@ fn update(edit world: World, seconds: F64) {
 fn draw_map(scene: Scene, world: World, time: F32) {
   canvas = @map else return
   controls.resize_map(fit(canvas))
-  middle = center_of(controls.watched)
-  marks = brush_marks() + [Mark { from: middle, to: middle, margin: 4, color: white }]
-  scene.draw(canvas, shot_of(controls.camera.area(), canvas, time), F32(world.progress), marks)
+  middle = lens_center(world)
+  shown = brush_marks()
+    + route_marks(world)
+    + [Mark { from: middle, to: middle, margin: 4, color: white }]
+  scene.draw(canvas, shot_of(controls.camera.area(), canvas, time), F32(world.progress), shown)
 }
 
 fn draw_lens(scene: Scene, world: World, time: F32) {
   canvas = @lens else return
   on_page = fit(canvas)
   size = on_page * (lens_width / on_page.x)
-  area = Camera2d { top_left: center_of(controls.watched) - size / 2, size }
-  scene.draw(canvas, shot_of(area, canvas, time), F32(world.progress), [])
+  area = Camera2d { top_left: lens_center(world) - size / 2, size }
+  scene.draw(canvas, shot_of(area, canvas, time), F32(world.progress), route_marks(world))
+}
+
+fn lens_center(world: World) -> Vec2 {
+  world.ride?.place(F32(world.progress)) else center_of(controls.watched)
 }
 
 // Gives a canvas as many pixels as it covers, and returns its size on the page.
@@ -91,6 +97,11 @@ fn fit(canvas: HTMLCanvasElement) -> Vec2 {
 
 fn shot_of(area: Camera2d, canvas: HTMLCanvasElement, time: F32) -> Shot {
   Shot { camera: area, pixel: area.size.x / F32(canvas.width), time }
+}
+
+fn route_marks(world: World) -> List<Mark> {
+  ride = world.ride else return []
+  ride.lanes_left().map(marks.around_lane)
 }
 
 fn brush_marks() -> List<Mark> {

@@ -10,18 +10,22 @@ pub var census = Census.empty()
 pub var history: List<Sample> = []
 pub var inspection: Inspection? = none
 
+// It's none unless the viewer is riding along with a car.
+pub var blocks_to_go: Size? = none
+
 // The traffic that there would be if the viewer left it alone.
 pub var wave = rush_hour.traffic_at(0)
 
-pub fn inspect(world: World, id: JunctionId) {
-  seen = Inspection.of(world.city, id)
+pub fn inspect(world: World, watched: JunctionId) {
+  @blocks_to_go = world.ride?.lanes_left().size
+  seen = Inspection.of(world.city, world.ride?.next_junction() else watched)
   if @inspection != seen { @inspection = seen }
 }
 
 pub fn read(world: World) {
   for place in world.census.locked {
     if not @census.locked.has(place) {
-      toasts.show("{place.title} has locked solid.", kind: :warning)
+      toasts.show("A ring of gridlock has closed in {place.title}.", kind: :warning)
     }
   }
 

@@ -7,6 +7,7 @@ pub const moving = srgb(0xeaf6ff)
 pub const waiting = srgb(0xffa630)
 pub const stuck = srgb(0xb04a6e)
 pub const ring = srgb(0xff2e2e)
+pub const route = srgb(0x4fc3ff)
 
 const timed = srgb(0xa9c1e0)
 const sensing = srgb(0x35d6b4)
