@@ -4,11 +4,12 @@ import widgets/tooltips
 import ./page/city_map { CityMap, MapKey }
 import ./page/close_up { CloseUp }
 import ./page/dials { Dials }
+import ./page/keys
 import ./page/scoreboard { Scoreboard }
 import ./page/toolbar { Toolbar }
 
 view Page() {
-  <main class="dark">
+  <main class="dark" on.keydown={keys.press(event)}>
     <header>
       <h1>"Lights That Count Cars"</h1>
       <p>

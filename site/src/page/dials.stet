@@ -1,6 +1,7 @@
 // The controls for traffic and time.
 import icons { Icon }
 import ./controls { Pace }
+import ./keys
 import ./readings
 
 table icon(pace: Pace) -> icons.Drawing {
@@ -41,6 +42,7 @@ pub view Dials() {
             aria-label={pace.title}
             aria-pressed={controls.pace == pace}
             data-tip={pace.title}
+            data-tip-keys={if pace == :paused { keys.hint(:pause_or_play) } else { none }}
             on.click={controls.choose_pace(pace)}
           >
             <Icon name={icon(pace)}/>

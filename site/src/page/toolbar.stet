@@ -3,6 +3,7 @@ import icons { Icon }
 import ../brush { Reach }
 import ../rules/junction { Kind }
 import ./controls
+import ./keys
 
 pub table title(kind: Kind) -> Str {
   :timed      => "Timed lights"
@@ -30,6 +31,7 @@ pub view Toolbar() {
           class="paint {kind.name}"
           aria-pressed={controls.paint == kind}
           data-tip={explanation(kind)}
+          data-tip-keys={keys.hint(:choose(kind))}
           on.click={controls.choose_paint(kind)}
         >
           <Icon name={icon(kind)}/>
@@ -40,6 +42,7 @@ pub view Toolbar() {
         class="paint"
         aria-pressed={controls.paint is none}
         data-tip="Drag the map. The right button or two fingers can always do that."
+        data-tip-keys={keys.hint(:choose(none))}
         on.click={controls.choose_paint(none)}
       >
         <Icon name={icons.hand}/>
