@@ -38,8 +38,13 @@ test "the map shows each junction's kind, and a drag repaints those under it" {
   tab.pointer_up()
   point_on_map(tab, vec2(180, 60))
   look(tab)
+  wet = color_on_map(tab, vec2(34, 64))
+  wait(1s)
+  look(tab)
   expect [kind_shown(tab, 1, 3), kind_shown(tab, 5, 5)] == [:roundabout, :roundabout]
   expect [kind_shown(tab, 0, 2), kind_shown(tab, 6, 5)] == [:timed, :timed]
+
+  expect wet.b > color_on_map(tab, vec2(34, 64)).b + 30
 
   // Hovering outlines the brush, and paints nothing.
   expect color_on_map(tab, vec2(187, 37.5)).b > 200 and kind_shown(tab, 9, 4) == :sensing
@@ -159,7 +164,7 @@ test "the paint outlasts the loss of the GPU" {
   point_on_map(tab, vec2(100, 100))
   wait(250ms)
   tab.lose_gpu(missing_for: 1s)
-  wait(5s)
+  wait(6s)
   look(tab)
   expect kind_shown(tab, 0, 0) == :sensing
 }

@@ -27,6 +27,11 @@ const most_samples = 360
 // One second's traffic, and the average speed at each kind of junction.
 pub data Sample { traffic: Traffic, speeds: List<F64?> }
 
+const seconds_to_dry = 0.8
+
+// Fresh paint shines for a moment. Its `wetness` falls from 1 to 0.
+pub data Splash { patch: Patch, kind: Kind, wetness: F64 = 1.0 }
+
 // Something that the viewer wants done.
 pub type Order = paint(Patch, Kind) | start_over | ride_from(JunctionId) | end_ride
 
@@ -38,6 +43,7 @@ pub type World {
   pub readonly census: Census = Census.empty(),
   pub readonly history: List<Sample> = [],
   pub readonly ride: Ride? = none,
+  pub readonly splashes: List<Splash> = [],
   pub readonly parking: List<List<Car>> = [],
   pub readonly progress: F64 = 0.0,
 }
@@ -54,11 +60,23 @@ fn warmed_up(take city: City, held_traffic: Traffic?) -> World {
 
 pub fn World.obey(edit self, order: Order) {
   match order {
-    :paint(patch, kind) => for id in patch.junctions() { @city.paint(id, kind) }
+    :paint(patch, kind) => @paint(patch, kind)
     :start_over => self = warmed_up(City(seed, id => @city.junctions[id].kind()), @held_traffic)
     :ride_from(id) => @ride = Ride.from(@city.streets, id)
     :end_ride => @ride = none
   }
+}
+
+fn World.paint(edit self, patch: Patch, kind: Kind) {
+  changed = patch.junctions().filter(id => @city.junctions[id].kind() != kind)
+  for id in changed { @city.paint(id, kind) }
+  if not changed.is_empty() { @splashes.push(Splash { patch, kind }) }
+}
+
+// This is apart from `advance`, since paint dries even while the traffic is paused.
+pub fn World.dry_paint(edit self, seconds: F64) {
+  for edit splash in @splashes { splash.wetness -= seconds / seconds_to_dry }
+  @splashes.retain(splash => splash.wetness > 0)
 }
 
 pub fn World.advance(edit self, seconds: F64) {

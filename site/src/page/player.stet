@@ -2,14 +2,12 @@
 import browser
 import gpu
 import graphics
-import shading { Camera2d, Vec2, vec2, white }
-import ../scene/colors
-import ../scene/layout { center_of, pitch }
-import ../scene/marks { Mark }
+import shading { Camera2d, Vec2, vec2 }
 import ../scene/scene { Scene }
 import ../scene/shapes { Shot }
 import ../world { World }
 import ./controls
+import ./overlay
 import ./readings
 
 // How much of the map the close-up shows.
@@ -59,6 +57,7 @@ task play {
 fn update(edit world: World, seconds: F64) {
   (orders, ticks) = (controls.take_orders(), world.city.ticks)
   world.held_traffic = controls.held_traffic
+  world.dry_paint(seconds)
   for order in orders { world.obey(order) }
   world.advance(seconds * controls.pace.factor)
   if orders.is_empty() and world.city.ticks == ticks { return }
@@ -70,23 +69,16 @@ fn update(edit world: World, seconds: F64) {
 fn draw_map(scene: Scene, world: World, time: F32) {
   canvas = @map else return
   controls.resize_map(fit(canvas))
-  middle = lens_center(world)
-  shown = brush_marks()
-    + route_marks(world)
-    + [Mark { from: middle, to: middle, margin: 4, color: white }]
-  scene.draw(canvas, shot_of(controls.camera.area(), canvas, time), F32(world.progress), shown)
+  shot = shot_of(controls.camera.area(), canvas, time)
+  scene.draw(canvas, shot, F32(world.progress), overlay.for_map(world))
 }
 
 fn draw_lens(scene: Scene, world: World, time: F32) {
   canvas = @lens else return
   on_page = fit(canvas)
   size = on_page * (lens_width / on_page.x)
-  area = Camera2d { top_left: lens_center(world) - size / 2, size }
-  scene.draw(canvas, shot_of(area, canvas, time), F32(world.progress), route_marks(world))
-}
-
-fn lens_center(world: World) -> Vec2 {
-  world.ride?.place(F32(world.progress)) else center_of(controls.watched)
+  area = Camera2d { top_left: overlay.lens_center(world) - size / 2, size }
+  scene.draw(canvas, shot_of(area, canvas, time), F32(world.progress), overlay.for_lens(world))
 }
 
 // Gives a canvas as many pixels as it covers, and returns its size on the page.
@@ -97,16 +89,4 @@ fn fit(canvas: HTMLCanvasElement) -> Vec2 {
 
 fn shot_of(area: Camera2d, canvas: HTMLCanvasElement, time: F32) -> Shot {
   Shot { camera: area, pixel: area.size.x / F32(canvas.width), time }
-}
-
-fn route_marks(world: World) -> List<Mark> {
-  ride = world.ride else return []
-  ride.lanes_left().map(marks.around_lane)
-}
-
-fn brush_marks() -> List<Mark> {
-  (some(kind), some(junction)) = (controls.paint, controls.hovered) else return []
-  patch = controls.reach.around(junction)
-  (from, to) = (center_of(patch.first), center_of(patch.last))
-  [Mark { from, to, margin: pitch / 2, color: colors.of_kind(kind), wash: 0.03 }]
 }

@@ -48,7 +48,7 @@ pub fn plot(at: Vec2, tint: Rgb, shot: Shot) -> Rgb {
 }
 
 fn building(at: Vec2, half_size: Vec2, id: Vec2, tint: Rgb, shot: Shot) -> Rgb {
-  paint = (slate * 0.6 + tint * 0.075) * (0.5 + chance(id, 4) * 0.9)
+  paint = (slate * 0.6 + tint * 0.1) * (0.5 + chance(id, 4) * 0.9)
   roof = if chance(id, 5) < 0.55 {
     hipped_roof(at, half_size, paint, shot)
   } else {

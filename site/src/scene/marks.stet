@@ -7,9 +7,9 @@ import ./layout { lane_width }
 import ./paths
 import ./shapes { Shot, box }
 
-// A rounded box that reaches `margin` beyond two opposite corners. `wash` is the opacity of its
-// inside.
-pub data Mark { from: Vec2, to: Vec2, margin: F32, color: Rgb, wash: F32 = 0 }
+// A rounded box that reaches `margin` beyond two opposite corners. `outline` is the opacity of its
+// edge, and `wash` that of its inside.
+pub data Mark { from: Vec2, to: Vec2, margin: F32, color: Rgb, outline: F32 = 1, wash: F32 = 0 }
 
 pub fn around_lane(id: LaneId) -> Mark {
   (from, to) = (paths.place(id, :straight, F32(lane.capacity - 1)), paths.place(id, :straight, 0))
@@ -22,5 +22,5 @@ pub fn Mark.quad(self, shot: Shot) -> Quad {
 
 pub fn Mark.color_at(self, at: Vec2, shot: Shot) -> Rgba {
   edge = box(at - @from.mix(@to, 0.5), (@to - @from).abs() / 2 + @margin, min(@margin, 4))
-  @color.with_alpha(max(shot.line(edge, shot.pixel * 1.6), shot.fill(edge) * @wash))
+  @color.with_alpha(max(shot.line(edge, shot.pixel * 1.6) * @outline, shot.fill(edge) * @wash))
 }
