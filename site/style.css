@@ -91,7 +91,7 @@ figcaption { margin-top: 2px; font-size: 11.5px; color: var(--muted-foreground);
 .scores .green { --tint: #3dff7a; border-color: var(--tint); background: #3dff7a1c; }
 aside small { font-size: 11.5px; }
 
-.toasts { --toasts-inset: auto 1rem 5rem auto; }
+.toasts { --toasts-inset: auto auto 8px 8px; max-width: 304px; }
 
 @media (max-width: 760px) {
   main { display: block; height: auto; }

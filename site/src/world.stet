@@ -62,7 +62,7 @@ pub fn World.obey(edit self, order: Order) {
   match order {
     :paint(patch, kind) => @paint(patch, kind)
     :start_over => self = warmed_up(City(seed, id => @city.junctions[id].kind()), @held_traffic)
-    :ride_from(id) => @ride = Ride.from(@city.streets, id)
+    :ride_from(id) => @ride = Ride.from(@city, id)
     :end_ride => @ride = none
   }
 }
