@@ -38,6 +38,12 @@ pub fn Junction.signal(self) -> Signal? {
 
 pub fn Junction.step(edit self, edit streets: Streets, id: JunctionId) {
   claim keeps_rings(old streets, streets)
+  claim @kind() == (old self).kind()
+  claim if old self is :sensing(before)
+      and self is :sensing(after)
+      and after.phase != before.phase {
+    sensing.is_best(old streets, id, after.phase)
+  }
 
   match edit self {
     :timed(signal) => {

@@ -7,7 +7,7 @@ pub const capacity = 10
 
 // The front car comes first.
 pub type Lane { pub readonly cars: List<Car> = [] }
-  claim @cars.size <= capacity
+  claim @cars.size <= 10
   // No two cars share a spot, and none overtakes.
   claim every i in 1..@cars.size { @cars[i - 1].spot < @cars[i].spot }
   // No car ever stands inside a junction.

@@ -9,12 +9,26 @@ const ticks_between_looks = 11
 // The cars in a lane, less those in the lane that its front car needs next. A lane whose queue is
 // the shorter one counts as 0, so that it doesn't hold back the others in its phase.
 pub fn lane_difference(streets: Streets, id: LaneId) -> Int {
+  spec behind = streets.lanes[id].cars.size
+  claim if streets.lane_after(id) is some(next) {
+    result == max(behind - streets.lanes[next].cars.size, 0)
+  } else {
+    result == behind
+  }
+
+  // A lane that couldn't use a green never helps to win one.
+  claim if result > 0 {
+    behind > 0 and not (streets.lane_after(id) is some(next) and streets.lanes[next].is_full())
+  }
+
   ahead = if streets.lane_after(id) is some(next) { streets.lanes[next].cars.size } else { 0 }
   max(streets.lanes[id].cars.size - ahead, 0)
 }
 
 // The total for the lanes that this phase would turn green.
 pub fn queue_difference(streets: Streets, junction: JunctionId, phase: Phase) -> Int {
+  claim never panics
+
   phase.movements().sum(movement => lane_difference(streets, grid.lane_for(junction, movement)))
 }
 

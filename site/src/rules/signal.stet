@@ -33,7 +33,11 @@ pub fn Phase.serves(self, movement: Movement) -> Bool {
 
 const served = Phase.all.map(phase => movement.all.filter(each => phase.serves(each)))
 
-pub fn Phase.movements(self) -> [Movement] { served[Int(self)] }
+pub fn Phase.movements(self) -> [Movement] {
+  claim every way: Movement { result.count(each => each == way) == Int(@serves(way)) }
+
+  served[Int(self)]
+}
 
 pub type Light = red | amber | green
 
@@ -62,7 +66,7 @@ pub fn Signal.tick(edit self) { @age += 1 }
 // Asking for the phase that's already showing just lets it go on.
 pub fn Signal.switch_to(edit self, phase: Phase) {
   claim @phase == phase
-  claim if phase != old @phase { @green_for() == -clearance }
+  claim if phase != old @phase { @green_for() == -3 }
 
   if phase != @phase { self = Signal { phase, before: @phase } }
 }

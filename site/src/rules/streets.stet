@@ -22,7 +22,7 @@ pub type Streets {
 // Every one of these lanes is full, and its front car needs the next, all the way around.
 pub spec fn is_ring(streets: Streets, ring: [LaneId]) -> Bool {
   ring.size > 0 and every i in 0..ring.size {
-    streets.lanes[ring[i]].is_full()
+    streets.lanes[ring[i]].cars.size == 10
       and streets.lane_after(ring[i]) == ring[if i + 1 < ring.size { i + 1 } else { 0 }]
   }
 }
