@@ -138,7 +138,7 @@ fn lone_cars(world: World, is_moving: Bool) -> List<Vec2> {
   found
 }
 
-test "traffic rises by itself, and with the slider at 0 the streets empty" {
+test "with the slider at 0 the streets empty, and starting over fills them" {
   set_time_limit(16m)
   tab = open_city()
   expect tab.texts(css("#traffic")) == ["Traffic 100%"] and tab.is_checked("Rising waves")
