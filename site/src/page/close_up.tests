@@ -1,7 +1,6 @@
 import shading { Vec2, vec2 }
 import test_tabs { BrowserTab, TestColor, css, wait }
 import ../rules/district { District }
-import ../rules/grid { JunctionId }
 import ../rules/movement
 import ../rules/sensing
 import ../scene/cars
@@ -35,8 +34,8 @@ fn cars_near(world: World, middle: Vec2) -> List<Vec2> {
   found
 }
 
-fn expect_cars_around(tab: BrowserTab, twin: World, id: JunctionId) {
-  roofs = cars_near(twin, layout.center_of(id))
+fn expect_cars_around(tab: BrowserTab, twin: World, middle: Vec2) {
+  roofs = cars_near(twin, middle)
   expect roofs.size >= 3
   for at in roofs { expect color_in_lens(tab, at).g > 110 }
 }
@@ -56,7 +55,7 @@ test "the close-up shows a junction's lights, scores and cars, or its island" {
   expect tab.texts(css(".scores dd"))
     == Phase.all.map(phase => "{sensing.queue_difference(twin.city.streets, id, phase)}")
   expect tab.texts(css(".scores .green dt")) == [title(signal.phase)]
-  expect_cars_around(tab, twin, id)
+  expect_cars_around(tab, twin, layout.center_of(id))
   for way in movement.all {
     forward = layout.forward(way.heading)
     at = layout.right_of(forward) * layout.lane_offset(way.turn) - forward * 2.43
@@ -69,7 +68,7 @@ test "the close-up shows a junction's lights, scores and cars, or its island" {
   point_on_map(tab, layout.center_of(circle))
   look(tab)
   expect tab.is_visible("Roundabouts in Corn Market") and tab.count(css(".scores")) == 0
-  expect_cars_around(tab, twin, circle)
+  expect_cars_around(tab, twin, layout.center_of(circle))
   island = color_in_lens(tab, vec2(0.7, 0))
   expect island.b > island.g + 20 and island.r > island.g
 }
@@ -79,11 +78,13 @@ test "riding along keeps a car in the middle of the close-up, and shows its rout
   tab = open_city()
   var twin = pause_with_twin(tab)
   twin.obey(:ride_from(District.old_town.junction_at(4, 4)))
-  lanes = twin.ride?.lanes_left() else panic("the junction should have cars")
+  ride = twin.ride else panic("the junction should have cars")
+  lanes = ride.lanes_left()
 
   tab.click("Ride along")
-  wait(250ms)
+  look(tab)
   expect tab.is_visible("{lanes.size} blocks to go")
+  expect_cars_around(tab, twin, ride.place(F32(twin.progress)))
 
   tab.click("Play")
   wait(4s)
