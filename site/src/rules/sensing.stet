@@ -1,5 +1,6 @@
 // How a sensing light chooses its phase. Traffic engineers call this max-pressure control.
 import ./grid { JunctionId, LaneId }
+import ./movement { Heading, Movement, Turn }
 import ./signal { Phase, Signal }
 import ./streets { Streets }
 
@@ -10,11 +11,7 @@ const ticks_between_looks = 11
 // the shorter one counts as 0, so that it doesn't hold back the others in its phase.
 pub fn lane_difference(streets: Streets, id: LaneId) -> Int {
   spec behind = streets.lanes[id].cars.size
-  claim if streets.lane_after(id) is some(next) {
-    result == max(behind - streets.lanes[next].cars.size, 0)
-  } else {
-    result == behind
-  }
+  claim result == lane_score(streets, id)
 
   // A lane that couldn't use a green never helps to win one.
   claim if result > 0 {
@@ -28,6 +25,7 @@ pub fn lane_difference(streets: Streets, id: LaneId) -> Int {
 // The total for the lanes that this phase would turn green.
 pub fn queue_difference(streets: Streets, junction: JunctionId, phase: Phase) -> Int {
   claim never panics
+  claim result == phase_score(streets, junction, phase)
 
   phase.movements().sum(movement => lane_difference(streets, grid.lane_for(junction, movement)))
 }
@@ -46,10 +44,30 @@ pub fn best_phase(streets: Streets, junction: JunctionId, current: Phase) -> Pha
   best
 }
 
+// This judges a light by the scores below, which share none of the light's own sums.
 pub spec fn is_best(streets: Streets, junction: JunctionId, chosen: Phase) -> Bool {
   every phase: Phase {
-    queue_difference(streets, junction, phase) <= queue_difference(streets, junction, chosen)
+    phase_score(streets, junction, phase) <= phase_score(streets, junction, chosen)
   }
+}
+
+// Each of the junction's twelve lanes counts once if the phase turns it green, and otherwise not.
+spec fn phase_score(streets: Streets, junction: JunctionId, phase: Phase) -> Int {
+  opaque
+
+  Heading.all.sum(heading => Turn.all.sum(turn => {
+    way = Movement { heading, turn }
+    if phase.serves(way) { lane_score(streets, grid.lane_for(junction, way)) } else { 0 }
+  }))
+}
+
+spec fn lane_score(streets: Streets, id: LaneId) -> Int {
+  opaque
+
+  behind = streets.lanes[id].cars
+  front = behind.first() else return 0
+  next = front.route.get(front.leg + 1) else return behind.size
+  max(behind.size - streets.lanes[next].cars.size, 0)
 }
 
 // One tick of a sensing light. Each change of phase wastes some time, so it only chooses now and

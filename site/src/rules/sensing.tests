@@ -9,6 +9,29 @@ fn differences(streets: Streets) -> List<Int> {
   Phase.all.map(phase => queue_difference(streets, here, phase))
 }
 
+test "each lane counts toward the phases that turn it green, at its own junction alone" {
+  (heading, turn, scores) = each(
+    (Heading.north, Turn.left, [0, 3, 0, 0]),
+    (Heading.north, Turn.straight, [3, 0, 0, 0]),
+    (Heading.north, Turn.right, [3, 0, 0, 3]),
+    (Heading.south, Turn.left, [0, 3, 0, 0]),
+    (Heading.south, Turn.straight, [3, 0, 0, 0]),
+    (Heading.south, Turn.right, [3, 0, 0, 3]),
+    (Heading.east, Turn.left, [0, 0, 0, 3]),
+    (Heading.east, Turn.straight, [0, 0, 3, 0]),
+    (Heading.east, Turn.right, [0, 3, 3, 0]),
+    (Heading.west, Turn.left, [0, 0, 0, 3]),
+    (Heading.west, Turn.straight, [0, 0, 3, 0]),
+    (Heading.west, Turn.right, [0, 3, 3, 0]),
+  )
+  route = route_from(here, heading, [turn, :left])
+  var streets = Streets()
+  queue_up(edit streets, route, 5)
+  queue_up(edit streets, [route[1]], 2)
+  expect differences(streets) == scores
+  expect Phase.all.all(phase => queue_difference(streets, grid.junction_at(6, 6), phase) == 0)
+}
+
 test "a longer queue wins, unless the shorter one has more room ahead" {
   var streets = Streets()
   queue_up(edit streets, northbound, 8)
