@@ -14,6 +14,10 @@ pub table Passage | steps: Int {
 
 pub type Route = List<LaneId> where it.size >= 1
 
+pub spec fn joins_up(route: [LaneId]) -> Bool {
+  every leg in 1..route.size { grid.leads_to(route[leg - 1], route[leg]) }
+}
+
 // A distance behind a lane's stop line, in car lengths.
 pub type Spot = Int where 0 <= it < 32
 

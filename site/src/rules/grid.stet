@@ -35,3 +35,12 @@ pub fn junction_of(lane: LaneId) -> JunctionId { lane / lanes_per_junction }
 pub fn movement_of(lane: LaneId) -> Movement {
   Movement { heading: Heading.all[lane / 3 % 4], turn: Turn.all[lane % 3] }
 }
+
+// Whether a car that makes the turn of the lane `from` comes out in the block that has the lane
+// `to`. This doesn't call `neighbor`, so that it can judge the routes that are planned with that.
+pub spec fn leads_to(from: LaneId, to: LaneId) -> Bool {
+  exit = movement_of(from).exit()
+  movement_of(to).heading == exit
+    and column_of(junction_of(to)) == column_of(junction_of(from)) + exit.columns
+    and row_of(junction_of(to)) == row_of(junction_of(from)) + exit.rows
+}

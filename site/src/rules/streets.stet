@@ -1,6 +1,6 @@
 // Every lane of the city, with its cars. Only the four methods here can move a car, so their rules
 // hold whatever the junctions ask for.
-import ./car { Car, Passage, Route, is_same_car }
+import ./car { Car, Passage, Route, is_same_car, joins_up }
 import ./grid { LaneId }
 import ./lane { Lane, entry_spot }
 
@@ -15,6 +15,10 @@ pub type Streets {
   // Every car is on its route.
   claim every id in 0..grid.lane_count {
     every car in @lanes[id].cars { car.route.get(car.leg) == id }
+  }
+  // No route jumps, so a car that leaves one block turns up in the next.
+  claim every id in 0..grid.lane_count {
+    every car in @lanes[id].cars { joins_up(car.route) }
   }
   // Nothing can undo a ring of gridlock.
   claim every method { keeps_rings(old self, self) }
@@ -42,6 +46,7 @@ pub fn Streets.lane_after(self, id: LaneId) -> LaneId? { @lanes[id].cars.first()
 
 // Has a new car pull out of a driveway, if there's room for it.
 pub fn Streets.set_out(edit self, take route: Route) -> Bool {
+  proved require joins_up(route)
   spec first = old route[0]
   claim result == (old @lanes)[first].can_take(entry_spot(:driveway))
   claim every id in 0..grid.lane_count {
@@ -72,6 +77,10 @@ pub fn Streets.can_cross(self, from: LaneId, passage: Passage) -> Bool {
 // Moves a lane's front car to the back of the next lane on its route, if it can go.
 pub fn Streets.cross(edit self, from: LaneId, passage: Passage) -> Bool {
   claim result == (old self).can_cross(from, passage)
+  claim if result {
+    (old self).lane_after(from) is some(to) and grid.leads_to(from, to)
+  }
+
   claim every id in 0..grid.lane_count {
     if result and id == from {
       @lanes[id].cars == (old @lanes)[id].cars[1..]

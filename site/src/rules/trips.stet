@@ -1,6 +1,6 @@
 // Where drivers want to go, and the routes that they choose before they leave.
 import random { Rng }
-import ./car { Route }
+import ./car { Route, joins_up }
 import ./district { District }
 import ./grid { JunctionId, LaneId }
 import ./gridlock { Gridlock }
@@ -41,6 +41,8 @@ pub fn start(
 
 // A route that begins in this district. It's none if the trip that was drawn goes nowhere.
 fn plan(edit rng: Rng, home: District) -> Route? {
+  claim if result is some(route) { joins_up(route) }
+
   from = somewhere_in(edit rng, home)
   to = if rng.chance(roaming_share) {
     try somewhere_near(edit rng, from)
@@ -64,9 +66,15 @@ fn somewhere_near(edit rng: Rng, from: JunctionId) -> JunctionId? {
 // A heading for each block. Routes with one turn use all the streets about equally, where zigzags
 // would crowd the middle of a district.
 fn directions(edit rng: Rng, from: JunctionId, to: JunctionId) -> List<Heading> {
+  claim has_no_u_turn(result)
+
   across = straight_run(grid.column_of(to) - grid.column_of(from), :east, :west)
   down = straight_run(grid.row_of(to) - grid.row_of(from), :south, :north)
   if rng.chance(0.5) { across + down } else { down + across }
+}
+
+spec fn has_no_u_turn(headings: [Heading]) -> Bool {
+  every i in 1..headings.size { headings[i] != headings[i - 1].to_left.to_left }
 }
 
 fn straight_run(blocks: Int, forward: Heading, backward: Heading) -> List<Heading> {
@@ -75,8 +83,16 @@ fn straight_run(blocks: Int, forward: Heading, backward: Heading) -> List<Headin
 
 // In each block a car takes the lane for its next turn, and in the last it keeps to the curb.
 fn lanes_along(from: JunctionId, headings: [Heading]) -> List<LaneId> {
+  proved require has_no_u_turn(headings)
+  claim joins_up(result)
+
   var lanes = List<LaneId>(), at = from
   for i, heading in headings {
+    invariant lanes.size == i and joins_up(lanes)
+    invariant if 0 < i < headings.size {
+      grid.junction_of(lanes[i - 1]) == at and grid.movement_of(lanes[i - 1]).exit() == headings[i]
+    }
+
     at = grid.neighbor(at, heading) else panic("a shortest path stays in the city")
     turn = if headings.get(i + 1) is some(next) { turn_between(heading, next) } else { :right }
     lanes.push(grid.lane_for(at, Movement { heading, turn }))
