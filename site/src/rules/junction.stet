@@ -4,7 +4,7 @@ import ./grid { JunctionId }
 import ./movement { Heading, Movement, Turn }
 import ./roundabout { Circle }
 import ./sensing
-import ./signal { Phase, Signal }
+import ./signal { Phase, Signal, keeps_cycle }
 import ./streets { Streets, keeps_rings }
 
 pub type Kind = timed | sensing | roundabout
@@ -39,10 +39,9 @@ pub fn Junction.signal(self) -> Signal? {
 pub fn Junction.step(edit self, edit streets: Streets, id: JunctionId) {
   claim keeps_rings(old streets, streets)
   claim @kind() == (old self).kind()
-  claim if old self is :sensing(before)
-      and self is :sensing(after)
-      and after.phase != before.phase {
-    sensing.is_best(old streets, id, after.phase)
+  claim if old self is :timed(before) and self is :timed(after) { keeps_cycle(before, after) }
+  claim if old self is :sensing(before) and self is :sensing(after) {
+    sensing.follows_queues(before, after, old streets, id)
   }
 
   match edit self {

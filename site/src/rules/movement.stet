@@ -8,6 +8,14 @@ pub table Heading | columns: Int | rows: Int | to_left: Heading | to_right: Head
   west            | -1           | 0         | :south           | :north
 }
 
+// North is up, and each turn is a quarter of a circle.
+claim (Heading.north.columns, Heading.north.rows) == (0, -1)
+
+claim every heading: Heading {
+  right = heading.to_right
+  (right.columns, right.rows) == (-heading.rows, heading.columns) and right.to_left == heading
+}
+
 // A block has a lane for each turn, in this order from the middle of the street to the curb.
 pub type Turn = left | straight | right
 

@@ -1,7 +1,7 @@
 // How a sensing light chooses its phase. Traffic engineers call this max-pressure control.
 import ./grid { JunctionId, LaneId }
 import ./movement { Heading, Movement, Turn }
-import ./signal { Phase, Signal }
+import ./signal { Phase, Signal, keeps_time }
 import ./streets { Streets }
 
 const shortest_green = 2
@@ -73,12 +73,7 @@ spec fn lane_score(streets: Streets, id: LaneId) -> Int {
 // One tick of a sensing light. Each change of phase wastes some time, so it only chooses now and
 // then, or when its green has run out of cars.
 pub fn sense(edit signal: Signal, streets: Streets, junction: JunctionId) {
-  claim signal.phase == old signal.phase or is_best(streets, junction, signal.phase)
-
-  // It can't cling to a poor phase, since it has to be the best at every 11th tick of its green.
-  claim if signal.green_for() > 0 and signal.green_for() % 11 == 0 {
-    is_best(streets, junction, signal.phase)
-  }
+  claim follows_queues(old signal, signal, streets, junction)
 
   signal.tick()
   if signal.green_for() < shortest_green { return }
@@ -86,4 +81,22 @@ pub fn sense(edit signal: Signal, streets: Streets, junction: JunctionId) {
   if is_due or queue_difference(streets, junction, signal.phase) == 0 {
     signal.switch_to(best_phase(streets, junction, signal.phase))
   }
+}
+
+// A light only changes to the best phase, and not before the last one has had two ticks of green.
+// It can't cling to a poor one, which has to be the best at every 11th tick, or once it's idle.
+pub spec fn follows_queues(
+  before: Signal,
+  after: Signal,
+  streets: Streets,
+  id: JunctionId,
+) -> Bool {
+  green_ticks = before.green_for() + 1
+  must_choose = green_ticks % 11 == 0 or phase_score(streets, id, before.phase) == 0
+  keeps_time(before, after)
+    and if green_ticks >= 2 and must_choose {
+      is_best(streets, id, after.phase)
+    } else {
+      after.phase == before.phase
+    }
 }

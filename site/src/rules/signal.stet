@@ -31,6 +31,11 @@ pub fn Phase.serves(self, movement: Movement) -> Bool {
   green_in(self, movement.heading, movement.turn)
 }
 
+// No lane is left out of the cycle.
+claim every way: Movement {
+  any phase: Phase { phase.serves(way) }
+}
+
 const served = Phase.all.map(phase => movement.all.filter(each => phase.serves(each)))
 
 pub fn Phase.movements(self) -> [Movement] {
@@ -44,7 +49,11 @@ pub type Light = red | amber | green
 // `age` is the number of ticks since the phase `before` ended. A new signal has no such phase.
 pub type Signal { pub readonly phase: Phase, before: Phase? = none, age: Size = 0 }
 
-pub fn Signal.new(phase: Phase) -> Signal { Signal { phase } }
+pub fn Signal.new(phase: Phase) -> Signal {
+  claim result.green_for() == -3
+
+  Signal { phase }
+}
 
 pub fn Signal.light(self, movement: Movement) -> Light {
   claim (result == :green) == (@green_for() >= 0 and @phase.serves(movement))
@@ -56,6 +65,13 @@ pub fn Signal.light(self, movement: Movement) -> Light {
 
 pub proof fn greens_never_cross(signal: Signal, a: Movement, b: Movement) {
   claim if signal.light(a) == :green and signal.light(b) == :green { not a.crosses(b) }
+
+  // This says the same as a driver would, in case `crosses` is wrong. Cars from two sides go to
+  // different streets, and either one keeps to its corner or they mirror each other.
+  claim if signal.light(a) == :green and signal.light(b) == :green and a.heading != b.heading {
+    are_mirrored = a.turn == b.turn and a.heading == b.heading.to_left.to_left
+    a.exit() != b.exit() and (a.turn == :right or b.turn == :right or are_mirrored)
+  }
 }
 
 // How many ticks of green the phase has had. It's negative while the junction is emptying.
@@ -73,6 +89,26 @@ pub fn Signal.switch_to(edit self, phase: Phase) {
 
 // One tick of a timed light, which takes no notice of the cars.
 pub fn Signal.cycle(edit self) {
+  claim keeps_cycle(old self, self)
+
   @tick()
   if @green_for() >= @phase.green_ticks { @switch_to(@phase.next) }
+}
+
+// The timetable is written out again here, so that a slip in Phase's table can't change both.
+pub spec fn keeps_cycle(before: Signal, after: Signal) -> Bool {
+  (green_ticks, next) = match before.phase {
+    :north_south => (14, Phase.north_south_left)
+    :north_south_left => (6, Phase.east_west)
+    :east_west => (14, Phase.east_west_left)
+    :east_west_left => (6, Phase.north_south)
+  }
+
+  keeps_time(before, after)
+    and after.phase == if before.green_for() + 1 < green_ticks { before.phase } else { next }
+}
+
+// In a tick, either the phase gets a tick older, or a new one begins with three ticks of no green.
+pub spec fn keeps_time(before: Signal, after: Signal) -> Bool {
+  after.green_for() == if after.phase == before.phase { before.green_for() + 1 } else { -3 }
 }
