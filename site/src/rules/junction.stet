@@ -1,7 +1,8 @@
 // The three kinds of junction, and how each lets cars through.
 import ./car { Passage }
-import ./grid { JunctionId }
+import ./grid { JunctionId, LaneId }
 import ./movement { Heading, Movement, Turn }
+import ./right_of_way { keeps_cars_elsewhere, obeys_light, obeys_lights }
 import ./roundabout { Circle }
 import ./sensing
 import ./signal { Phase, Signal, keeps_cycle }
@@ -44,6 +45,8 @@ pub fn Junction.step(edit self, edit streets: Streets, id: JunctionId) {
     sensing.follows_queues(before, after, old streets, id)
   }
 
+  claim if @signal() is some(signal) { obeys_lights(old streets, streets, id, signal) }
+
   match edit self {
     :timed(signal) => {
       signal.cycle()
@@ -72,8 +75,30 @@ fn pass_on_green(edit streets: Streets, id: JunctionId, signal: Signal) {
     grid.junction_of(from) == id and signal.light(grid.movement_of(from)) == :green
   }
 
+  claim keeps_rings(old streets, streets)
+  claim obeys_lights(old streets, streets, id, signal)
+
   if signal.green_for() < 0 { return }
-  for movement in signal.phase.movements() {
+  greens = signal.phase.movements()
+  for done, movement in greens {
+    invariant keeps_cars_elsewhere(old streets, streets, id)
+    invariant every from: LaneId {
+      if grid.junction_of(from) == id {
+        if greens[..done].has(grid.movement_of(from)) {
+          obeys_light(old streets, streets, from, signal)
+        } else {
+          streets.lanes[from] == (old streets).lanes[from]
+        }
+      }
+    }
+
+    // No two greens lead to one street, so none takes another's room.
+    invariant every to: LaneId {
+      grid.junction_of(to) == id
+        or streets.lanes[to] == (old streets).lanes[to]
+        or any way in greens[..done] { way.exit() == grid.movement_of(to).heading }
+    }
+
     _ = streets.cross(grid.lane_for(id, movement), passage_for(movement.turn))
   }
 }

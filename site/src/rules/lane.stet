@@ -18,7 +18,12 @@ pub fn Lane.new() -> Lane { Lane {} }
 pub fn Lane.is_full(self) -> Bool { @cars.size == capacity }
 
 // Where a car is after the first step of its passage.
-pub fn entry_spot(passage: Passage) -> Spot { capacity + passage.steps - 2 }
+pub fn entry_spot(passage: Passage) -> Spot {
+  // It's behind all ten spots, so a car that's standing in the lane is never in its way.
+  claim result >= 10
+
+  capacity + passage.steps - 2
+}
 
 pub fn Lane.can_take(self, spot: Spot) -> Bool {
   last = @cars.last() else return true
@@ -48,8 +53,7 @@ pub fn Lane.leave(edit self) -> Car {
 // which sends a wave back through the queue, but closes up at once if that keeps the junction
 // behind clear.
 pub fn Lane.roll(edit self) {
-  claim @cars.size == old @cars.size
-  claim every i in 0..@cars.size { is_same_car(@cars[i], (old @cars)[i]) }
+  claim has_rolled(old self, self)
 
   size = @cars.size
   var spot_ahead = -1
@@ -59,5 +63,16 @@ pub fn Lane.roll(edit self) {
     spot_ahead = car.spot
     (car.had_moved, car.has_moved) = (car.has_moved, not stays)
     if not stays { car.spot -= 1 }
+  }
+}
+
+// The same cars are in the same order. Each goes one spot or none, and does go if the next is free.
+pub spec fn has_rolled(before: Lane, after: Lane) -> Bool {
+  after.cars.size == before.cars.size and every i in 0..after.cars.size {
+    (was, now) = (before.cars[i], after.cars[i])
+    is_free = was.spot > if i == 0 { 0 } else { before.cars[i - 1].spot + 1 }
+    is_same_car(was, now)
+      and now.spot == was.spot - Int(now.has_moved)
+      and (now.has_moved or not is_free)
   }
 }

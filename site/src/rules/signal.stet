@@ -40,6 +40,10 @@ const served = Phase.all.map(phase => movement.all.filter(each => phase.serves(e
 
 pub fn Phase.movements(self) -> [Movement] {
   claim every way: Movement { result.count(each => each == way) == Int(@serves(way)) }
+  claim every way: Movement { result.has(way) == @serves(way) }
+  claim every later in 0..result.size {
+    every earlier in 0..later { result[earlier].exit() != result[later].exit() }
+  }
 
   served[Int(self)]
 }

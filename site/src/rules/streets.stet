@@ -2,7 +2,7 @@
 // hold whatever the junctions ask for.
 import ./car { Car, Passage, Route, is_same_car, joins_up }
 import ./grid { LaneId }
-import ./lane { Lane, entry_spot }
+import ./lane { Lane, entry_spot, has_rolled }
 
 // Cars are numbered in the order that they set out.
 pub type Streets {
@@ -125,11 +125,7 @@ pub fn Streets.park(edit self, from: LaneId) -> Car? {
 
 // Moves the cars along within their lanes.
 pub fn Streets.roll(edit self) {
-  claim every id in 0..grid.lane_count { has_same_cars(@lanes[id], (old @lanes)[id]) }
+  claim every id in 0..grid.lane_count { has_rolled((old @lanes)[id], @lanes[id]) }
 
   for edit lane in @lanes { lane.roll() }
-}
-
-spec fn has_same_cars(a: Lane, b: Lane) -> Bool {
-  a.cars.size == b.cars.size and every i in 0..a.cars.size { is_same_car(a.cars[i], b.cars[i]) }
 }
