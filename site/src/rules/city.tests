@@ -20,6 +20,36 @@ test "in light traffic every car arrives exactly once, even while junctions are 
   expect arrived.sorted() == List.filled_by(city.streets.started, id => id)
 }
 
+// What each circle should hold, going by the cars that are on their way through it.
+fn circles_by_cars(streets: Streets) -> List<[u8; 12]> {
+  var circles = List.filled(grid.junction_count, [u8(0); 12])
+  for lane in streets.lanes {
+    for car in lane.cars {
+      // At spot 11 a car takes the ramp, which brings it to spot 9, the last of its next lane.
+      ticks_left = car.spot - 11
+      if car.came_by == :driveway or ticks_left <= 0 { continue }
+      from = car.route[car.leg - 1]
+      exit_place = [6, 3, 0, 9][Int(grid.movement_of(from).exit())]
+      circles[grid.junction_of(from)][(exit_place - ticks_left).floor_mod(12)] += u8(ticks_left)
+    }
+  }
+
+  circles
+}
+
+test "the circle that drivers give way to has just the cars that are going round it" {
+  set_time_limit(120s)
+  var city = City(1, _ => :roundabout)
+  for _ in 0..60 {
+    city.step(150)
+    for id, places in circles_by_cars(city.streets) {
+      expect city.junctions[id] is :roundabout(circle) and circle.places == places
+    }
+  }
+
+  expect circles_by_cars(city.streets).any(places => places.count(ticks => ticks > 0) >= 3)
+}
+
 // A slow model of the search: the lanes that this one waits for, until it meets one again.
 fn circular_wait(streets: Streets, start: LaneId) -> List<LaneId>? {
   var waits = List<LaneId>(), at = start

@@ -2,7 +2,9 @@
 import ./car { Passage }
 import ./grid { JunctionId, LaneId }
 import ./movement { Heading, Movement, Turn }
-import ./right_of_way { keeps_cars_elsewhere, obeys_light, obeys_lights }
+import ./right_of_way {
+  adds_entrance, gives_way, gives_way_from, keeps_cars_elsewhere, obeys_light, obeys_lights,
+}
 import ./roundabout { Circle }
 import ./sensing
 import ./signal { Phase, Signal, keeps_cycle }
@@ -46,6 +48,9 @@ pub fn Junction.step(edit self, edit streets: Streets, id: JunctionId) {
   }
 
   claim if @signal() is some(signal) { obeys_lights(old streets, streets, id, signal) }
+  claim if old self is :roundabout(before) and self is :roundabout(after) {
+    gives_way(old streets, streets, id, before.turned(), after)
+  }
 
   match edit self {
     :timed(signal) => {
@@ -57,8 +62,8 @@ pub fn Junction.step(edit self, edit streets: Streets, id: JunctionId) {
       pass_on_green(edit streets, id, signal)
     }
     :roundabout(circle) => {
-      circle.turn()
-      for heading in Heading.all { pass_into_gap(edit streets, id, edit circle, heading) }
+      circle = circle.turned()
+      pass_into_gaps(edit streets, id, edit circle)
     }
   }
 }
@@ -103,10 +108,35 @@ fn pass_on_green(edit streets: Streets, id: JunctionId, signal: Signal) {
   }
 }
 
+fn pass_into_gaps(edit streets: Streets, id: JunctionId, edit circle: Circle) {
+  claim keeps_rings(old streets, streets)
+  claim gives_way(old streets, streets, id, old circle, circle)
+
+  for done, heading in Heading.all {
+    invariant gives_way_from(old streets, streets, id, old circle, circle, 0, done)
+
+    spec (between, midway) = (streets, circle)
+    pass_into_gap(edit streets, id, edit circle, heading)
+    proof adds_entrance(old streets, between, streets, id, old circle, midway, circle, done)
+  }
+}
+
 // A block's three lanes share one entrance, and take turns at it.
 fn pass_into_gap(edit streets: Streets, id: JunctionId, edit circle: Circle, heading: Heading) {
+  claim keeps_rings(old streets, streets)
+  claim gives_way_from(old streets, streets, id, old circle, circle, Int(heading), Int(heading) + 1)
+
   if not circle.has_gap(heading) { return }
-  for turn in circle.lanes_in_order(heading) {
+  turns = circle.lanes_in_order(heading)
+  for done, turn in turns {
+    invariant streets.lanes == (old streets).lanes and circle == old circle
+    invariant every passed in turns[..done] {
+      not streets.can_cross(
+        grid.lane_for(id, Movement { heading, turn: passed }),
+        roundabout.passage_for(passed),
+      )
+    }
+
     movement = Movement { heading, turn }
     if streets.cross(grid.lane_for(id, movement), roundabout.passage_for(turn)) {
       circle.enter(movement)

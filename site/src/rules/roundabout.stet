@@ -11,7 +11,7 @@ const gap = 4
 // Of a passage's steps, this many are on the way in to the circle, and as many on the way out.
 pub const ramp_steps = 2
 
-type Place = Int where 0 <= it < place_count
+pub type Place = Int where 0 <= it < place_count
 
 table entrance(heading: Heading) -> Place {
   :north => 1
@@ -28,16 +28,25 @@ pub table passage_for(turn: Turn) -> Passage {
 
 // Each place has the number of ticks for which its car will still be on the circle, or 0 if it's
 // empty. `last_turns` has the lane that each entrance last took a car from.
-pub type Circle { places: [u8; place_count] = [0; place_count], last_turns: [Turn; 4] = [:left; 4] }
+pub type Circle {
+  pub readonly places: [u8; place_count] = [0; place_count],
+  last_turns: [Turn; 4] = [:left; 4],
+}
 
 pub fn Circle.new() -> Circle { Circle {} }
 
 // Moves each car on by one place.
-pub fn Circle.turn(edit self) {
+pub fn Circle.turned(take self) -> Circle {
+  claim every place: Place {
+    result.places[(place + 1) % 12] == max(Int((old @places)[place]) - 1, 0)
+  }
+
   var behind = @places[place_count - 1]
   for edit place in @places {
     behind = replace(edit place, if behind > 0 { behind - 1 } else { 0 })
   }
+
+  self
 }
 
 pub fn Circle.has_gap(self, heading: Heading) -> Bool {
