@@ -7,6 +7,22 @@ import ./page/dials { Dials }
 import ./page/keys
 import ./page/scoreboard { Scoreboard }
 import ./page/toolbar { Toolbar }
+import ./rules/city { City }
+import ./rules/junction { Junction }
+import ./rules/lane { Lane }
+import ./rules/streets { Streets }
+import ./rules/trips
+import ./world { World }
+
+// Whatever a handler or a task does, cars and lights only change by way of the proved steps.
+claim never uses Lane.leave except [Streets.cross, Streets.park]
+claim never uses Lane.join except [Streets.cross, Streets.set_out]
+claim never uses Lane.new except [Streets.new]
+claim never uses Streets.new except [City.new]
+claim never uses Streets.set_out except [trips.start]
+claim never uses Streets.cross except [Junction.step]
+claim never uses Junction.step except [City.step]
+claim never uses City.new except [World.new, World.obey]
 
 view Page() {
   <main class="dark" on.keydown={keys.press(event)}>

@@ -59,6 +59,8 @@ fn warmed_up(take city: City, held_traffic: Traffic?) -> World {
 }
 
 pub fn World.obey(edit self, order: Order) {
+  claim order is :start_over or identical(@city.streets, old @city.streets)
+
   match order {
     :paint(patch, kind) => @paint(patch, kind)
     :start_over => self = warmed_up(City(seed, id => @city.junctions[id].kind()), @held_traffic)

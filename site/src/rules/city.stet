@@ -1,12 +1,12 @@
 // The whole simulation, which goes forward a tick at a time.
 import random { Rng }
-import ./car { Car }
+import ./car { Car, is_same_car }
 import ./district { District }
-import ./grid { JunctionId }
+import ./grid { JunctionId, LaneId }
 import ./gridlock { Gridlock }
 import ./junction { Junction, Kind }
 import ./signal { Phase, cycle_ticks }
-import ./streets { Streets, is_ring, keeps_rings }
+import ./streets { Streets, is_ring, keeps_rings, only_adds_cars }
 import ./trips { Traffic }
 
 // A ring never clears, so those that were found a few ticks ago are still real.
@@ -21,6 +21,7 @@ pub type City {
   rng: Rng,
 } where junctions.size == grid.junction_count
   claim every ring in @gridlock.rings { is_ring(@streets, ring) }
+  claim every method except [step] { identical(@streets, old @streets) }
 
 pub fn City.new(seed: Int, kind_at: fn(JunctionId) -> Kind) -> City {
   streets = Streets()
@@ -42,6 +43,14 @@ fn build(kind: Kind, edit rng: Rng) -> Junction {
 // Rebuilds a junction, unless it's of that kind already.
 pub fn City.paint(edit self, id: JunctionId, kind: Kind) {
   claim @junctions[id].kind() == kind and identical(@streets, old @streets)
+  claim every other: JunctionId {
+    is_rebuilt = other == id and (old @junctions)[id].kind() != kind
+    if not is_rebuilt {
+      @junctions[other] == (old @junctions)[other]
+    } else if @junctions[id].signal() is some(signal) {
+      signal.green_for() == -3
+    }
+  }
 
   if @junctions[id].kind() != kind {
     @junctions[id] = Junction(kind, Phase.all[@rng.below(Phase.all.size)])
@@ -49,10 +58,53 @@ pub fn City.paint(edit self, id: JunctionId, kind: Kind) {
 }
 
 pub fn City.step(edit self, traffic: Traffic) {
+  // Each junction takes one step, under its own id, and the city keeps the outcome.
+  claim Junction.step.calls.size == grid.junction_count
+  claim before Junction.step(junction, _, id) {
+    id == Junction.step.calls.size and junction == (old @junctions)[id]
+  }
+
+  claim every Junction.step(junction, _, id) returned _ { @junctions[id] == junction }
+
+  // The cars roll once, and then each junction finds the streets as the one before left them.
+  claim Streets.roll.calls.size == 1
+  claim before Streets.roll(streets) { streets == old @streets }
+  claim before park_arrivals(streets) { last Streets.roll(rolled) returned _ and streets == rolled }
+  claim before Junction.step(_, streets, id) {
+    if id == 0 {
+      last park_arrivals(left) returned _ and streets == left
+    } else {
+      last Junction.step(_, left, _) returned _ and streets == left
+    }
+  }
+
+  claim last Junction.step(_, left, _) returned _ and only_adds_cars(left, @streets)
+
+  // However the tick is put together, nobody runs a red light or an amber one.
+  claim every from: LaneId { stops_at_light(old @streets, @streets, @junctions, from) }
+
   @streets.roll()
   @just_parked = park_arrivals(edit @streets)
-  for id in 0..grid.junction_count { @junctions[id].step(edit @streets, id) }
+  for id in 0..grid.junction_count {
+    invariant every Junction.step(junction, _, done) returned _ {
+      done < id and @junctions[done] == junction
+    }
+
+    invariant every from: LaneId {
+      if grid.junction_of(from) < id {
+        stops_at_light(old @streets, @streets, @junctions, from)
+      } else {
+        has_not_crossed(old @streets, @streets, from)
+      }
+    }
+
+    @junctions[id].step(edit @streets, id)
+  }
+
+  spec crossed = @streets
   for home in District.all {
+    invariant only_adds_cars(crossed, @streets)
+
     trips.start(edit @streets, edit @rng, @gridlock, home, traffic)
   }
 
@@ -60,8 +112,30 @@ pub fn City.step(edit self, traffic: Traffic) {
   if @ticks % ticks_between_searches == 0 { @gridlock = gridlock.find(@streets) }
 }
 
+spec fn stops_at_light(
+  before: Streets,
+  after: Streets,
+  junctions: [Junction],
+  from: LaneId,
+) -> Bool {
+  signal = junctions[grid.junction_of(from)].signal() else return true
+  signal.light(grid.movement_of(from)) == :green or has_not_crossed(before, after, from)
+}
+
+// A front car that has farther to go is still at the front of its lane.
+spec fn has_not_crossed(before: Streets, after: Streets, from: LaneId) -> Bool {
+  before.lane_after(from) is none
+    or (after.lanes[from].cars.first() is some(front)
+      and is_same_car(front, before.lanes[from].cars[0]))
+}
+
 fn park_arrivals(edit streets: Streets) -> List<Car> {
   claim keeps_rings(old streets, streets)
+  claim every id: LaneId {
+    was = (old streets).lanes[id]
+    has_arrived = was.has_car_waiting() and (old streets).lane_after(id) is none
+    streets.lanes[id].cars == was.cars[Int(has_arrived)..]
+  }
 
   var arrivals = List<Car>()
   for id in 0..grid.lane_count {

@@ -37,6 +37,10 @@ pub spec fn keeps_rings(before: Streets, after: Streets) -> Bool {
   }
 }
 
+pub spec fn only_adds_cars(before: Streets, after: Streets) -> Bool {
+  every id: LaneId { before.lanes[id].cars.is_prefix_of(after.lanes[id].cars) }
+}
+
 pub fn Streets.new() -> Streets { Streets { lanes: List.filled(grid.lane_count, Lane()) } }
 
 pub fn Streets.car_count(self) -> Int { @started - @parked }

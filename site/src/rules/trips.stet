@@ -5,7 +5,7 @@ import ./district { District }
 import ./grid { JunctionId, LaneId }
 import ./gridlock { Gridlock }
 import ./movement { Heading, Movement, Turn }
-import ./streets { Streets, keeps_rings }
+import ./streets { Streets, keeps_rings, only_adds_cars }
 
 // How many drivers want to set out, as a percentage of the peak of an ordinary rush hour.
 pub type Traffic = Int where 0 <= it <= 150
@@ -25,7 +25,7 @@ pub fn start(
   home: District,
   traffic: Traffic,
 ) {
-  claim keeps_rings(old streets, streets)
+  claim keeps_rings(old streets, streets) and only_adds_cars(old streets, streets)
 
   // Drivers hear the traffic news, and put off a trip into a stuck queue. Otherwise the first ring
   // would swallow the whole city. But those who live in a locked district still brave its streets.
