@@ -6,6 +6,7 @@ import shading { black, vec2 }
 import ../rules/city { City }
 import ../rules/car { Car }
 import ../rules/grid
+import ../rules/streets { is_ring }
 import ./cars { Plight, Sprite }
 import ./layout
 import ./marks { Mark }
@@ -21,6 +22,8 @@ pub type Scene {
 
 // `parking` has the cars that parked at each of the last few ticks, with the latest first.
 pub fn Scene.of(city: City, parking: [List<Car>]) -> Scene {
+  claim before rings.links(ring) { is_ring(city.streets, ring) }
+
   Scene {
     crossings: gpu.Buffer.of(city.junctions.map(Crossing.of)),
     sprites: gpu.Buffer.of(sprites_of(city, parking)),
