@@ -4,7 +4,7 @@ import ./page/visits { color_on_map, look, map, open_city, pause_with_twin, poin
 import ./rules/census { Tally }
 import ./rules/district { District }
 import ./scene/cars
-import ./rules/grid
+import ./rules/grid { LaneId }
 import ./rules/junction { Kind }
 import ./scene/layout
 import ./scene/paths
@@ -50,27 +50,44 @@ test "the map shows each junction's kind, and a drag repaints those under it" {
   expect color_on_map(tab, vec2(187, 37.5)).b > 200 and kind_shown(tab, 9, 4) == :sensing
 }
 
-test "each block of a ring is outlined in red once it has locked, and not before" {
-  set_time_limit(16m)
+// The middle of each sidewalk in the city. Every block has two.
+fn all_sidewalks() -> List<Vec2> {
+  var found = List<Vec2>()
+  for id in 0..grid.junction_count {
+    at = layout.center_of(id)
+    if grid.column_of(id) > 0 { found.extend([at - vec2(7.5, 2.6), at - vec2(7.5, -2.6)]) }
+    if grid.row_of(id) > 0 { found.extend([at - vec2(2.6, 7.5), at - vec2(-2.6, 7.5)]) }
+  }
 
-  // The page's city has the same seed as this one, and so gets the same rings.
-  var twin = World()
-  for _ in 0..4 * 110 { twin.advance(0.25) }
-  locked = twin.city.gridlock.rings.flat_map(ring => ring)
-  sidewalks = locked.map(id => {
-    forward = layout.forward(grid.movement_of(id).heading)
-    layout.center_of(grid.junction_of(id)) - forward * 7.5 + layout.right_of(forward) * 2.6
+  found
+}
+
+fn red_sidewalks(tab: BrowserTab) -> List<Vec2> {
+  all_sidewalks().filter(at => is_red(color_on_map(tab, at)))
+}
+
+fn sidewalks_beside(lanes: [LaneId]) -> List<Vec2> {
+  middles = lanes.map(id => {
+    layout.center_of(grid.junction_of(id)) - layout.forward(grid.movement_of(id).heading) * 7.5
   })
 
+  all_sidewalks().filter(at => middles.any(middle => (at - middle).length() < 3))
+}
+
+test "just the blocks of rings are outlined in red, from when they lock until the city starts over" {
+  set_time_limit(16m)
   tab = open_city()
   opened = Clock.now()
   look(tab)
-  expect sidewalks.size >= 4 and not sidewalks.any(at => is_red(color_on_map(tab, at)))
+  expect red_sidewalks(tab) == []
 
   expect becomes_true(110s, () => tab.has_text(css("body"), "A ring of gridlock has closed"))
   wait(113s - (Clock.now() - opened))
+  twin = pause_with_twin(tab, most_ticks: 960)
+  locked = twin.city.gridlock.rings.flat_map(ring => ring)
+  sidewalks = sidewalks_beside(locked)
   look(tab)
-  expect sidewalks.all(at => is_red(color_on_map(tab, at)))
+  expect sidewalks.size >= 8 and red_sidewalks(tab) == sidewalks
 
   names = twin.census.locked.map(place => "{place.title} locked")
   expect tab.texts(css(".district.locked")) == names
@@ -93,6 +110,12 @@ test "each block of a ring is outlined in red once it has locked, and not before
 
   on_ring = color_on_map(tab, paths.place(locked[0], :straight, 4))
   expect on_ring.r > 150 and on_ring.r > 2 * on_ring.b
+
+  // It's still paused, so no tick comes along to replace a stale picture.
+  tab.click("Start over")
+  look(tab)
+  expect red_sidewalks(tab) == [] and kind_shown(tab, 0, 0) == :timed
+  expect tab.count(css(".district.locked")) == 0 and tab.texts(css(".totals dd"))[2] == "0 of 12"
 }
 
 test "the figures and the specks on the map are those of the simulation" {

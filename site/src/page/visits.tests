@@ -38,7 +38,7 @@ pub fn point_on_map(tab: BrowserTab, at: Vec2) {
 
 // Pauses the page, and returns a world that's at the same moment. It has the same seed, so the
 // figures that the page shows are enough to tell when it has caught up.
-pub fn pause_with_twin(tab: BrowserTab) -> World {
+pub fn pause_with_twin(tab: BrowserTab, most_ticks: Int = 300) -> World {
   // The figures change each second, which is as a tick begins.
   first = tab.texts(css(".totals dd"))
   while tab.texts(css(".totals dd")) == first { wait(250ms) }
@@ -46,7 +46,7 @@ pub fn pause_with_twin(tab: BrowserTab) -> World {
 
   var twin = World()
   while twin.census.arrived.with_commas() != tab.texts(css(".totals dd"))[1] {
-    expect twin.city.ticks < 300
+    expect twin.city.ticks < most_ticks
     twin.advance(0.25)
   }
 
