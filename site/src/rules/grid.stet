@@ -14,7 +14,12 @@ pub type JunctionId = Int where 0 <= it < junction_count
 // A lane belongs to the junction at its front, and is for just one movement there.
 pub type LaneId = Int where 0 <= it < lane_count
 
-pub fn junction_at(column: Column, row: Row) -> JunctionId { row * columns + column }
+pub fn junction_at(column: Column, row: Row) -> JunctionId {
+  claim column_of(result) == column and row_of(result) == row
+
+  row * columns + column
+}
+
 pub fn column_of(junction: JunctionId) -> Column { junction % columns }
 pub fn row_of(junction: JunctionId) -> Row { junction / columns }
 

@@ -33,6 +33,9 @@ pub fn Junction.kind(self) -> Kind {
 }
 
 pub fn Junction.signal(self) -> Signal? {
+  // The rules about lights go by this, so it mustn't hide one.
+  claim if self is :timed(signal) | :sensing(signal) { result == signal } else { result is none }
+
   match self {
     :timed(signal) | :sensing(signal) => signal
     :roundabout(_) => none

@@ -46,7 +46,11 @@ pub fn Streets.new() -> Streets { Streets { lanes: List.filled(grid.lane_count, 
 pub fn Streets.car_count(self) -> Int { @started - @parked }
 
 // The lane that this one's front car needs next.
-pub fn Streets.lane_after(self, id: LaneId) -> LaneId? { @lanes[id].cars.first()?.next_lane() }
+pub fn Streets.lane_after(self, id: LaneId) -> LaneId? {
+  claim result == if @lanes[id].cars is [front, ..] { front.route.get(front.leg + 1) } else { none }
+
+  @lanes[id].cars.first()?.next_lane()
+}
 
 // Has a new car pull out of a driveway, if there's room for it.
 pub fn Streets.set_out(edit self, take route: Route) -> Bool {
@@ -103,6 +107,8 @@ pub fn Streets.cross(edit self, from: LaneId, passage: Passage) -> Bool {
 }
 
 fn moved_on(take car: Car, passage: Passage) -> Car {
+  claim result.id == old car.id and result.route == old car.route and result.leg == old car.leg + 1
+
   Car { ..car, leg: car.leg + 1, spot: entry_spot(passage), came_by: passage, has_moved: true }
 }
 
