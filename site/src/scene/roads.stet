@@ -19,6 +19,11 @@ const lamplight = srgb(0xffd9a8)
 pub data Crossing { kind: Kind, lights: u32 }
 
 pub fn Crossing.of(junction: Junction) -> Crossing {
+  // The shader reads back the very lights that the cars obey.
+  claim if junction.signal() is some(signal) {
+    every way: Movement { result.light(way) == signal.light(way) }
+  }
+
   var lights: u32 = 0
   if junction.signal() is some(signal) {
     for each in movement.all { lights |= u32(Int(signal.light(each))) << first_bit(each) }
