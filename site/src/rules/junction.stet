@@ -116,6 +116,7 @@ fn pass_into_gaps(edit streets: Streets, id: JunctionId, edit circle: Circle) {
   claim gives_way(old streets, streets, id, old circle, circle)
 
   for done, heading in Heading.all {
+    // The rule holds at the entrances that have had their turn, and the rest are untouched.
     invariant gives_way_from(old streets, streets, id, old circle, circle, 0, done)
 
     spec (between, midway) = (streets, circle)

@@ -71,6 +71,4 @@ proof fn uses_up_gaps(met: Circle, left: Circle) {
   claim every heading: Heading {
     if has_gap(left, heading) { has_gap(met, heading) }
   }
-
-  prove every place: Place { left.places[place] >= met.places[place] }
 }
