@@ -65,7 +65,7 @@ pub fn Junction.step(edit self, edit streets: Streets, id: JunctionId) {
       pass_on_green(edit streets, id, signal)
     }
     :roundabout(circle) => {
-      circle = circle.turned()
+      circle.turn()
       pass_into_gaps(edit streets, id, edit circle)
     }
   }

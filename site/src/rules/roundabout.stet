@@ -36,16 +36,20 @@ pub type Circle {
 pub fn Circle.new() -> Circle { Circle {} }
 
 // Moves each car on by one place.
-pub fn Circle.turned(take self) -> Circle {
+pub fn Circle.turn(edit self) {
   claim every place: Place {
-    result.places[(place + 1) % 12] == max(Int((old @places)[place]) - 1, 0)
+    @places[(place + 1) % 12] == max(Int((old @places)[place]) - 1, 0)
   }
 
   var behind = @places[place_count - 1]
   for edit place in @places {
     behind = replace(edit place, if behind > 0 { behind - 1 } else { 0 })
   }
+}
 
+// This is for claims, which can't make a call that edits.
+pub fn Circle.turned(take self) -> Circle {
+  @turn()
   self
 }
 
