@@ -27,19 +27,29 @@ Drivers never change their routes. But they hear the traffic news before they le
 
 These are **proved** of the simulation, in site/src/rules.
 
-- **Crossing movements never get green together,** and nor do two that merge into one street. At a light, cars go only on green. Which movements cross is worked out from geometry, which is only tested. (signal.stet, junction.stet)
+- **Crossing movements never get green together,** and nor do two that merge into one street. Each new phase, and each freshly painted light, begins with three ticks of no green. (signal.stet, city.stet)
+- **At a light, a waiting car goes just when it has a green and room ahead.** There's room if its next lane isn't full, and it wouldn't cut in ahead of a car that's still on its way there. Within a lane, a car moves up whenever the next spot is free. (right_of_way.stet, junction.stet, lane.stet)
+- **A timed light keeps its cycle,** with greens of 14, 6, 14 and 6 ticks. Every lane has a green in one of them. (signal.stet)
+- **A sensing light picks the phase with the greatest queue difference,** counting each lane that the phase turns green once, and no other. A lane that's empty or blocked adds nothing. The light chooses at every 11th tick of a green, and from the second tick on whenever its own phase's difference is 0. It changes at no other time. A new light's first phase is random. (sensing.stet)
+- **A driver gives way at a roundabout.** The circle has twelve places, and a car only enters if none is at its entrance, just past it or in the four places before it. No waiting car is left behind that still has such a gap, and room ahead. (right_of_way.stet, junction.stet)
 - **No car enters a full block.** No lane ever has more than ten cars, no two cars share a spot in a lane, and no car stands inside a junction. (lane.stet)
-- **No car disappears.** The cars that have set out always equal those in the lanes plus those that have parked. A car leaves a lane only for the next one on its route, or to park at the route's end. (streets.stet)
-- **A sensing light picks the phase with the greatest queue difference.** That holds whenever it changes phase, and at every 11th tick of a green that it keeps. A lane that's empty or blocked adds nothing to a phase. A new light's first phase is random. (sensing.stet, junction.stet)
+- **No car disappears, or jumps.** The cars that have set out always equal those in the lanes plus those that have parked. A car leaves a lane only for the next one on its route, which is in the block that its turn leads to, or to park at the route's end. Of the viewer's orders, only "Start over" touches the cars. (streets.stet, trips.stet, ../world.stet)
 - **Every ring is a real circle of blocked cars.** Each of its lanes has ten cars, and the front one needs the next lane of the ring. Nothing that cars or lights do can ever clear it. (gridlock.stet, city.stet, streets.stet)
+- **Those rules hold in each tick of the city.** A tick rolls the cars once, parks those that have arrived, steps each junction once with its own lanes, and after that only adds cars. The compiler checks that nothing on the page has a car cross in any other way. (city.stet, ../app.stet)
+
+The proofs stop where the drawing begins. They show that a junction's lights are packed for the GPU without loss, and that a scene only asks for the outlines of real rings. They don't say what's drawn, or that any car's wait ever ends.
 
 These are **only tested.**
 
 - Every ring is found, and so is every queue that's stuck behind one. The search runs every six ticks, and is compared with a slow one.
-- Routes join up, and in light traffic every car arrives.
-- Timed lights keep to their cycle, and drivers give way at roundabouts.
+- An outline follows its ring's blocks and no others. That's tried on three shapes of ring. A test with a GPU also reads every sidewalk of the map before any ring, once some have locked, and after "Start over".
+- Drivers set out, on routes with one turn at most, and in light traffic every car arrives.
+- A sensing light's phases take turns when they all score 0. At a roundabout, a block's lanes take turns.
+- The circle that drivers give way to has its cars at the same places as their lanes do.
 - The middles of cars in a junction stay a car's width apart. That leaves out cars that are fading in or out at a driveway, and a junction that has just been repainted, where they can overlap on the screen.
-- The picture and the page show the simulation. Tests with a GPU look for cars, lights, roofs, islands, rings, the brush and a ride's route, and read the page's figures.
+- The picture and the page show the simulation. Each car is sent to the GPU once. Tests with a GPU look for cars, lights, roofs, islands, the brush and a ride's route, and read the page's figures.
+
+These are **checked at run time,** and would panic: that a planned route stays inside the city, and the few dozen indexes and sums that the compiler hasn't proved safe. The rules above are about ticks that finish.
 
 It has only been run on Chromium's software GPU, so its frame rate on a real one hasn't been measured.
 
@@ -48,6 +58,6 @@ It has only been run on Chromium's software GPU, so its frame rate on a real one
 
 ## The code
 
-It's all in site/src. rules/ has the traffic, which is kept in whole numbers, and city.stet is the place to start. scene/ has the shaders, and page/ has the controls. world.stet turns the page's seconds and orders into the city's ticks.
+It's all in site/src. rules/ has the traffic, which is kept in whole numbers, and city.stet is the place to start. right_of_way.stet and the `spec fn`s say the rules again in their own terms, so that they can judge the code. Don't merge them with it. scene/ has the shaders, and page/ has the controls. world.stet turns the page's seconds and orders into the city's ticks.
 
 The page uses Stet's look, icons, tooltips, toasts, shortcuts, gestures and zoom buttons. It leaves out extra/zoomable's frame, which enlarges a finished picture and takes every drag, because this map is drawn afresh at each scale and a drag has to paint.
