@@ -1,5 +1,6 @@
 import ./grid { LaneId }
 import ./rush_hour
+import ./sensing
 
 fn mixed_city() -> City { City(1, id => Kind.all[Int(district.containing(id)) % 3]) }
 
@@ -18,6 +19,17 @@ test "in light traffic every car arrives exactly once, even while junctions are 
 
   expect city.streets.started > 1000
   expect arrived.sorted() == List.filled_by(city.streets.started, id => id)
+}
+
+test "a freshly painted sensing light begins with its greatest queue difference" {
+  var city = City(1, _ => :timed)
+  run(edit city, 100, 30)
+  for id in District.foundry.junctions() {
+    city.paint(id, :sensing)
+    scores = Phase.all.map(phase => sensing.queue_difference(city.streets, id, phase))
+    signal = city.junctions[id].signal() else panic("it should be a light")
+    expect scores[Int(signal.phase)] == scores.max()
+  }
 }
 
 // What each circle should hold, going by the cars that are on their way through it.
