@@ -5,6 +5,7 @@ import ./district { District }
 import ./grid { JunctionId, LaneId }
 import ./gridlock { Gridlock }
 import ./junction { Junction, Kind }
+import ./sensing
 import ./signal { Phase, cycle_ticks }
 import ./streets { Streets, is_ring, keeps_rings, only_adds_cars }
 import ./trips { Traffic }
@@ -22,8 +23,20 @@ pub type City {
 } where junctions.size == grid.junction_count
   claim every ring in @gridlock.rings { is_ring(@streets, ring) }
   claim every method except [step] { identical(@streets, old @streets) }
+  // Between ticks, a junction only changes by being replaced with one that begins well.
+  claim every method except [step] {
+    every id: JunctionId {
+      @junctions[id] == (old @junctions)[id] or has_best_phase(@junctions[id], @streets, id)
+    }
+  }
+
+spec fn has_best_phase(junction: Junction, streets: Streets, id: JunctionId) -> Bool {
+  if junction is :sensing(signal) { sensing.is_best(streets, id, signal.phase) } else { true }
+}
 
 pub fn City.new(seed: Int, kind_at: fn(JunctionId) -> Kind) -> City {
+  claim every id: JunctionId { has_best_phase(result.junctions[id], result.streets, id) }
+
   streets = Streets()
   var rng = random.new(seed)
   junctions = List.filled_by(grid.junction_count, id => build(kind_at(id), edit rng))

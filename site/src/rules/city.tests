@@ -1,6 +1,5 @@
 import ./grid { LaneId }
 import ./rush_hour
-import ./sensing
 
 fn mixed_city() -> City { City(1, id => Kind.all[Int(district.containing(id)) % 3]) }
 
