@@ -30,7 +30,7 @@ These are **proved** of the simulation, in site/src/rules.
 - **Crossing movements never get green together,** and nor do two that merge into one street. Each new phase, and each freshly painted light, begins with three ticks of no green. (signal.stet, city.stet)
 - **At a light, a waiting car goes just when it has a green and room ahead.** There's room if its next lane isn't full, and it wouldn't cut in ahead of a car that's still on its way there. Within a lane, a car moves up whenever the next spot is free. (right_of_way.stet, junction.stet, lane.stet)
 - **A timed light keeps its cycle,** with greens of 14, 6, 14 and 6 ticks. Every lane has a green in one of them. (signal.stet)
-- **A sensing light picks the phase with the greatest queue difference,** counting each lane that the phase turns green once, and no other. A lane that's empty or blocked adds nothing. The light chooses at every 11th tick of a green, and from the second tick on whenever its own phase's difference is 0. It changes at no other time. A new light's first phase is random. (sensing.stet)
+- **A sensing light picks the phase with the greatest queue difference,** counting each lane that the phase turns green once, and no other. A lane that's empty or blocked adds nothing. The light chooses when it's built, at every 11th tick of a green, and from the second tick on whenever its own phase's difference is 0. It changes at no other time. (sensing.stet)
 - **A driver gives way at a roundabout.** The circle has twelve places, and a car only enters if none is at its entrance, just past it or in the four places before it. No waiting car is left behind that still has such a gap, and room ahead. (right_of_way.stet, junction.stet)
 - **No car enters a full block.** No lane ever has more than ten cars, no two cars share a spot in a lane, and no car stands inside a junction. (lane.stet)
 - **No car disappears, or jumps.** The cars that have set out always equal those in the lanes plus those that have parked. A car leaves a lane only for the next one on its route, which is in the block that its turn leads to, or to park at the route's end. Of the viewer's orders, only "Start over" touches the cars. (streets.stet, trips.stet, ../world.stet)

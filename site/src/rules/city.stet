@@ -65,9 +65,10 @@ pub fn City.paint(edit self, id: JunctionId, kind: Kind) {
     }
   }
 
-  if @junctions[id].kind() != kind {
-    @junctions[id] = Junction(kind, Phase.all[@rng.below(Phase.all.size)])
-  }
+  if @junctions[id].kind() == kind { return }
+  drawn = Phase.all[@rng.below(Phase.all.size)]
+  first_phase = if kind == :sensing { sensing.best_phase(@streets, id, drawn) } else { drawn }
+  @junctions[id] = Junction(kind, first_phase)
 }
 
 pub fn City.step(edit self, traffic: Traffic) {
