@@ -31,6 +31,13 @@ test "a freshly painted sensing light begins with its greatest queue difference"
   }
 }
 
+test "a freshly painted light has no green in its first three ticks" {
+  var city = City(1, _ => :roundabout)
+  city.paint(0, each(Kind.timed, Kind.sensing))
+  run(edit city, 0, 3)
+  expect city.junctions[0].signal() is some(signal) and signal.green_for() < 0
+}
+
 // What each circle should hold, going by the cars that are on their way through it.
 fn circles_by_cars(streets: Streets) -> List<[u8; 12]> {
   var circles = List.filled(grid.junction_count, [u8(0); 12])

@@ -45,11 +45,10 @@ fn crossing_cars(city: City) -> List<List<Vec2>> {
   found
 }
 
-test "cars in a junction keep at least a car's width apart" {
-  set_time_limit(120s)
-  kind = each(Kind.all)
-  var city = City(1, _ => kind), closest: F32 = 99
-  for _ in 0..120 {
+// Runs the city, and returns how close two cars came in a junction.
+fn closest_pass(edit city: City, ticks: Int) -> F32 {
+  var closest: F32 = 99
+  for _ in 0..ticks {
     city.step(100)
     for cars in crossing_cars(city) {
       for i, car in cars {
@@ -58,5 +57,29 @@ test "cars in a junction keep at least a car's width apart" {
     }
   }
 
+  closest
+}
+
+test "cars in a junction keep at least a car's width apart" {
+  set_time_limit(120s)
+  kind = each(Kind.all)
+  var city = City(1, _ => kind)
+  closest = closest_pass(edit city, 120)
+  expect 0.44 < closest < 2
+}
+
+test "cars keep as far apart when their junction is repainted under them" {
+  set_time_limit(120s)
+  (before, after) = (each(Kind.all), each(Kind.all))
+  var city = City(1, _ => before)
+  for _ in 0..100 { city.step(100) }
+
+  // The first coat makes sure that the junction is rebuilt, even if it ends up the same kind.
+  for id in 0..grid.junction_count {
+    city.paint(id, if after == :timed { :sensing } else { :timed })
+    city.paint(id, after)
+  }
+
+  closest = closest_pass(edit city, 20)
   expect 0.44 < closest < 2
 }
