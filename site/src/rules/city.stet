@@ -1,10 +1,11 @@
 // The whole simulation, which goes forward a tick at a time.
 import random { Rng }
-import ./car { Car, is_same_car }
+import ./car { Car, Passage, is_same_car }
 import ./district { District }
 import ./grid { JunctionId, LaneId }
 import ./gridlock { Gridlock }
-import ./junction { Junction, Kind }
+import ./junction { Junction, Kind, is_closed_for }
+import ./lane { entry_spot }
 import ./sensing
 import ./signal { Phase, cycle_ticks }
 import ./streets { Streets, is_ring, keeps_rings, only_adds_cars }
@@ -26,9 +27,15 @@ pub type City {
   // Between ticks, a junction only changes by being replaced with one that begins well.
   claim every method except [step] {
     every id: JunctionId {
-      @junctions[id] == (old @junctions)[id] or has_best_phase(@junctions[id], @streets, id)
+      @junctions[id] == (old @junctions)[id]
+        or (waits_until_empty(@junctions[id]) and has_best_phase(@junctions[id], @streets, id))
     }
   }
+
+// A car inside a junction goes a spot at every tick, and is out once it reaches spot 9.
+spec fn waits_until_empty(junction: Junction) -> Bool {
+  every passage: Passage { is_closed_for(junction, entry_spot(passage) - 9) }
+}
 
 spec fn has_best_phase(junction: Junction, streets: Streets, id: JunctionId) -> Bool {
   if junction is :sensing(signal) { sensing.is_best(streets, id, signal.phase) } else { true }

@@ -42,6 +42,14 @@ pub fn Junction.signal(self) -> Signal? {
   }
 }
 
+// Whether it will let no car in for this many ticks. `step` is held to that.
+pub spec fn is_closed_for(junction: Junction, ticks: Int) -> Bool {
+  match junction {
+    :timed(signal) | :sensing(signal) => signal.green_for() + ticks < 0
+    :roundabout(circle) => every place in circle.places { place > ticks }
+  }
+}
+
 pub fn Junction.step(edit self, edit streets: Streets, id: JunctionId) {
   claim keeps_rings(old streets, streets)
   claim @kind() == (old self).kind()
@@ -53,6 +61,12 @@ pub fn Junction.step(edit self, edit streets: Streets, id: JunctionId) {
   claim if @signal() is some(signal) { obeys_lights(old streets, streets, id, signal) }
   claim if old self is :roundabout(before) and self is :roundabout(after) {
     gives_way(old streets, streets, id, before.turned(), after)
+  }
+
+  claim every ticks: Size {
+    if is_closed_for(old self, ticks + 1) {
+      streets.lanes == (old streets).lanes and is_closed_for(self, ticks)
+    }
   }
 
   match edit self {
