@@ -27,7 +27,8 @@ Drivers never change their routes. But they hear the traffic news before they le
 
 These are **proved** of the simulation, in site/src/rules.
 
-- **Crossing movements never get green together,** and nor do two that merge into one street. Each new phase, and each freshly painted light, begins with three ticks of no green. (signal.stet, city.stet)
+- **Crossing movements never get green together,** and nor do two that merge into one street. Each change of phase has three ticks of no green. (signal.stet)
+- **A repainted junction lets no car in for ten ticks,** which is as long as a car that's inside can need to get out. (city.stet, junction.stet)
 - **At a light, a waiting car goes just when it has a green and room ahead.** There's room if its next lane isn't full, and it wouldn't cut in ahead of a car that's still on its way there. Within a lane, a car moves up whenever the next spot is free. (right_of_way.stet, junction.stet, lane.stet)
 - **A timed light keeps its cycle,** with greens of 14, 6, 14 and 6 ticks. Every lane has a green in one of them. (signal.stet)
 - **A sensing light picks the phase with the greatest queue difference,** counting each lane that the phase turns green once, and no other. A lane that's empty or blocked adds nothing. The light chooses when it's built, at every 11th tick of a green, and from the second tick on whenever its own phase's difference is 0. It changes at no other time. (sensing.stet)
@@ -45,8 +46,8 @@ These are **only tested.**
 - An outline follows its ring's blocks and no others. That's tried on three shapes of ring. A test with a GPU also reads every sidewalk of the map before any ring, once some have locked, and after "Start over".
 - Drivers set out, on routes with one turn at most, and in light traffic every car arrives.
 - A sensing light's phases take turns when they all score 0. At a roundabout, a block's lanes take turns.
-- The circle that drivers give way to has its cars at the same places as their lanes do.
-- The middles of cars in a junction stay a car's width apart. That leaves out cars that are fading in or out at a driveway, and a junction that has just been repainted, where they can overlap on the screen.
+- The circle that drivers give way to has its cars at the same places as their lanes do. A freshly painted one counts as full until it opens.
+- The middles of cars in a junction stay a car's width apart, even when it's repainted. That leaves out cars that are fading in or out at a driveway, which can overlap others on the screen.
 - The picture and the page show the simulation. Each car is sent to the GPU once. Tests with a GPU look for cars, lights, roofs, islands, the brush and a ride's route, and read the page's figures.
 
 These are **checked at run time,** and would panic: that a planned route stays inside the city, and the few dozen indexes and sums that the compiler hasn't proved safe. The rules above are about ticks that finish.

@@ -67,15 +67,19 @@ pub fn City.paint(edit self, id: JunctionId, kind: Kind) {
     is_rebuilt = other == id and (old @junctions)[id].kind() != kind
     if not is_rebuilt {
       @junctions[other] == (old @junctions)[other]
-    } else if @junctions[id].signal() is some(signal) {
-      signal.green_for() == -3
+    } else {
+      // It opens at the 11th tick from now.
+      match @junctions[id] {
+        :timed(signal) | :sensing(signal) => signal.green_for() == -11
+        :roundabout(circle) => every place in circle.places { place == 11 }
+      }
     }
   }
 
   if @junctions[id].kind() == kind { return }
   drawn = Phase.all[@rng.below(Phase.all.size)]
   first_phase = if kind == :sensing { sensing.best_phase(@streets, id, drawn) } else { drawn }
-  @junctions[id] = Junction(kind, first_phase)
+  @junctions[id] = Junction.rebuilt(kind, first_phase)
 }
 
 pub fn City.step(edit self, traffic: Traffic) {

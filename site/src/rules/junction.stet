@@ -10,10 +10,12 @@ import ./sensing
 import ./signal { Phase, Signal, keeps_cycle }
 import ./streets { Streets, keeps_rings }
 
+// A car takes the first step of its passage as it enters, and then one at each tick.
+const ticks_to_empty = u8(Passage.round_left.steps - 1)
+
 pub type Kind = timed | sensing | roundabout
 pub type Junction = timed(Signal) | sensing(Signal) | roundabout(Circle)
 
-// New lights begin with everything red, since cars may still be crossing.
 pub fn Junction.new(kind: Kind, first_phase: Phase) -> Junction {
   claim result.kind() == kind
 
@@ -21,6 +23,15 @@ pub fn Junction.new(kind: Kind, first_phase: Phase) -> Junction {
     :timed => :timed(Signal(first_phase))
     :sensing => :sensing(Signal(first_phase))
     :roundabout => :roundabout(Circle())
+  }
+}
+
+// It replaces another, whose cars may be anywhere inside, so it's closed until they must have left.
+pub fn Junction.rebuilt(kind: Kind, first_phase: Phase) -> Junction {
+  match kind {
+    :timed => :timed(Signal.closed(first_phase, ticks_to_empty))
+    :sensing => :sensing(Signal.closed(first_phase, ticks_to_empty))
+    :roundabout => :roundabout(Circle.closed(ticks_to_empty))
   }
 }
 

@@ -50,13 +50,21 @@ pub fn Phase.movements(self) -> [Movement] {
 
 pub type Light = red | amber | green
 
+// Only a signal that begins closed is below 0.
+type Age = Int where it > -256
+
 // `age` is the number of ticks since the phase `before` ended. A new signal has no such phase.
-pub type Signal { pub readonly phase: Phase, before: Phase? = none, age: Size = 0 }
+pub type Signal { pub readonly phase: Phase, before: Phase? = none, age: Age = 0 }
 
 pub fn Signal.new(phase: Phase) -> Signal {
   claim result.green_for() == -3
 
   Signal { phase }
+}
+
+// A new signal that stays red for this many more ticks.
+pub fn Signal.closed(phase: Phase, ticks: u8) -> Signal {
+  Signal { phase, age: clearance - 1 - Int(ticks) }
 }
 
 pub fn Signal.light(self, movement: Movement) -> Light {
