@@ -38,6 +38,16 @@ test "a pinch zooms without painting, and a tap paints" {
   expect tab.texts(css(".speeds dd")).map(text => text == "no cars") == [true, false, true]
 }
 
+test "zooming out under a still pointer moves the close-up to the junction that's now there" {
+  set_time_limit(8m)
+  tab = open_city()
+  for _ in 0..3 { tab.press_in(map, "+") }
+  tab.point_at(map, 900, 600)
+  tab.press("0")
+  wait(250ms)
+  expect tab.texts(css(".lens h2")) == ["Roundabouts in Salt Quay"]
+}
+
 test "the page fits a phone" {
   set_time_limit(8m)
   tab = open_city()
