@@ -23,7 +23,15 @@ pub var held_traffic: Traffic? = none
 pub var paint: Kind? = :sensing
 pub var reach = Reach.nine
 pub var camera = Camera {}
-pub var hovered: JunctionId? = none
+
+// This is a place on the screen, since the map can move under it.
+var pointer: Vec2? = none
+
+pub live hovered = if @pointer is some(at) {
+  brush.junction_under(@camera.to_map(at))
+} else {
+  none
+}
 
 // The close-up shows the junction under the pointer, or else the last that was touched.
 var touched = District.old_town.junction_at(4, 4)
@@ -68,9 +76,9 @@ pub fn lift(event: PointerEvent) {
 }
 
 pub fn cancel(event: PointerEvent) { @pointers.cancel(event) }
-pub fn leave() { @hovered = none }
+pub fn leave() { @pointer = none }
 
-fn hover(event: PointerEvent) { @hovered = brush.junction_under(on_map(event.x, event.y)) }
+fn hover(event: PointerEvent) { @pointer = vec2(F32(event.x), F32(event.y)) }
 
 fn stroke(motion: Motion) {
   if not @is_painting { return }
