@@ -14,6 +14,19 @@ test "keys choose a paint, and pause" {
   expect tab.attribute("Play", "aria-pressed") == "true"
 }
 
+test "the keyboard alone can watch a junction, and paint it" {
+  set_time_limit(8m)
+  tab = open_city()
+  for _ in 0..5 { tab.press_in(map, "left") }
+  wait(250ms)
+  expect tab.texts(css(".lens h2")) == ["Timed lights in Northgate"]
+
+  tab.press("r")
+  tab.press("enter")
+  wait(250ms)
+  expect tab.texts(css(".lens h2")) == ["Roundabouts in Northgate"]
+}
+
 test "a pinch zooms without painting, and a tap paints" {
   set_time_limit(8m)
   tab = open_city()
