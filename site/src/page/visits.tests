@@ -6,8 +6,8 @@ import ../world { World }
 pub const map = css("#map")
 
 // The GPU is slow in a test, so it only draws for `look`.
-pub fn open_city() -> BrowserTab {
-  tab = open_blank_tab()
+pub fn open_city(browser: Str = "tab") -> BrowserTab {
+  tab = open_blank_tab(browser: browser)
   tab.add_gpu()
   tab.set_frame_rate(4)
   tab.set_gpu_drawing(false)
