@@ -11,6 +11,7 @@ If you leave it alone, the timed lights lock up within about two minutes. The ro
 - **Paint** timed lights (T), sensing lights (S) or roundabouts (R), on one junction or on the whole city. The roofs take their junction's color.
 - **Zoom** with the wheel or a pinch, until you can see single cars. Drag with Move (M), the right button or two fingers.
 - **Point at a junction** to watch it in the close-up, with the score of each of its phases.
+- **Use the keyboard** in place of a pointer. Tab to the map, where the arrows move the brush and the close-up, Enter paints, + and − zoom, and Shift with an arrow pans.
 - **Ride along** with one car, and see its route.
 - **Set the traffic** yourself, pause (P), or change the pace.
 - **Start over,** with the junctions as you've painted them. That begins a new run, with new cars, and is the only way to be rid of a ring.

@@ -41,6 +41,8 @@ header p { margin: 0; color: var(--muted-foreground); line-height: 1.35; }
 
 .map { position: relative; overflow: hidden; border-top: 1px solid var(--rule); background: var(--sea); }
 #map { position: absolute; width: 100%; height: 100%; outline-offset: -2px; cursor: crosshair; touch-action: none; }
+#map-help { position: absolute; bottom: 8px; left: 8px; margin: 0; padding: 1px 9px; border-radius: 10px; font-size: 12px; background: #060c18e6; pointer-events: none; }
+#map:not(:focus-visible) ~ #map-help { display: none; }
 .no-gpu { position: absolute; inset: 45% 0 auto; text-align: center; }
 
 .district {

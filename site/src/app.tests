@@ -48,6 +48,11 @@ test "the map shows each junction's kind, and a drag repaints those under it" {
 
   // Hovering outlines the brush, and paints nothing.
   expect color_on_map(tab, vec2(187, 37.5)).b > 200 and kind_shown(tab, 9, 4) == :sensing
+
+  // An arrow key takes the outline a block farther.
+  tab.press_in(map, "down")
+  look(tab)
+  expect [37.5, 52.5].map(y => color_on_map(tab, vec2(187, F32(y))).b > 200) == [false, true]
 }
 
 // The middle of each sidewalk in the city. Every block has two.

@@ -36,3 +36,10 @@ pub fn Camera.follow(edit self, motion: Motion) {
   reach = city_size / 2 * min(@zoom - 1, 1)
   @center = (@center + held - @to_map(now)).max(city_size / 2 - reach).min(city_size / 2 + reach)
 }
+
+// Pans until a place is well clear of the screen's edges, or the map can go no farther.
+pub fn Camera.bring_into_view(edit self, on_map: Vec2) {
+  at = @to_screen(on_map)
+  shift = (at.max(@screen * 0.2).min(@screen * 0.8) - at).to_f64()
+  @follow(Motion { x: 0, y: 0, dx: shift.x, dy: shift.y })
+}

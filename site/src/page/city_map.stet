@@ -19,6 +19,7 @@ pub view CityMap() {
       id="map"
       role="img"
       aria-label="A map of the city's traffic. Drag to repaint its junctions, and scroll to zoom."
+      aria-describedby="map-help"
       tabindex="0"
       on.mount={player.show_map_on(element)}
       on.pointerdown={controls.press(event)}
@@ -28,11 +29,11 @@ pub view CityMap() {
       on.pointerleave={controls.leave()}
       on.contextmenu={event.prevent_default()}
       on.wheel.prevent={controls.move_camera(gestures.wheel(event, always_zooms: true))}
-      on.keydown={
-        if gestures.key(event, @size.x, @size.y) is some(motion) { controls.move_camera(motion) }
-      }
+      on.keydown={controls.press_key(event)}
+      on.blur={controls.lose_focus()}
     ></canvas>
     for place in District.all { <DistrictLabel place={place}/> }
+    <p id="map-help">"Arrows move the brush, and Enter paints. + and − zoom, and Shift+arrows pan."</p>
     <buttons.Buttons
       can_zoom_in={controls.camera.zoom < most_zoom}
       can_zoom_out={controls.camera.zoom > 1}

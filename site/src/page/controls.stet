@@ -1,12 +1,15 @@
-// What the viewer has chosen, and what their pointer is doing.
+// What the viewer has chosen, and what their pointer and keys are doing on the map.
 import shading { Vec2, vec2 }
 import extra/gestures { Motion }
+import widgets/shortcuts
 import ../brush { Patch, Reach }
 import ../camera { Camera }
 import ../rules/district { District }
 import ../rules/grid { JunctionId }
 import ../rules/junction { Kind }
+import ../rules/movement { Heading }
 import ../rules/trips { Traffic }
+import ../scene/layout
 import ../world { Order }
 
 pub table Pace | title: Str | factor: F64 {
@@ -36,6 +39,10 @@ pub live hovered = if @pointer is some(at) {
 // The close-up shows the junction under the pointer, or else the last that was touched.
 var touched = District.old_town.junction_at(4, 4)
 pub live watched = @hovered else @touched
+
+// The brush goes with the pointer or the keys, whichever was used last.
+var is_using_keys = false
+pub live under_brush = if @is_using_keys { some(@touched) } else { @hovered }
 
 var orders: List<Order> = []
 var pointers = gestures.Pointers()
@@ -78,7 +85,9 @@ pub fn lift(event: PointerEvent) {
 pub fn cancel(event: PointerEvent) { @pointers.cancel(event) }
 pub fn leave() { @pointer = none }
 
-fn hover(event: PointerEvent) { @pointer = vec2(F32(event.x), F32(event.y)) }
+fn hover(event: PointerEvent) {
+  (@pointer, @is_using_keys) = (vec2(F32(event.x), F32(event.y)), false)
+}
 
 fn stroke(motion: Motion) {
   if not @is_painting { return }
@@ -88,3 +97,33 @@ fn stroke(motion: Motion) {
 }
 
 fn on_map(x: F64, y: F64) -> Vec2 { @camera.to_map(vec2(F32(x), F32(y))) }
+
+pub fn press_key(event: KeyEvent) {
+  match shortcuts.keys_of(event) else "" {
+    "up" => step_brush(:north)
+    "right" => step_brush(:east)
+    "down" => step_brush(:south)
+    "left" => step_brush(:west)
+    "enter" => dab()
+    else => {
+      size = @camera.screen.to_f64()
+      move_camera(gestures.key(event, size.x, size.y) else return)
+    }
+  }
+
+  event.prevent_default()
+}
+
+pub fn lose_focus() { @is_using_keys = false }
+
+fn step_brush(heading: Heading) { put_brush_on(grid.neighbor(@watched, heading) else @watched) }
+
+fn dab() {
+  put_brush_on(@watched)
+  if @paint is some(kind) { send(:paint(@reach.around(@watched), kind)) }
+}
+
+fn put_brush_on(junction: JunctionId) {
+  (@touched, @pointer, @is_using_keys) = (junction, none, true)
+  @camera.bring_into_view(layout.center_of(junction))
+}
