@@ -197,6 +197,17 @@ test "the paint outlasts the loss of the GPU" {
   expect kind_shown(tab, 0, 0) == :sensing
 }
 
+test "the paint outlasts a reload" {
+  set_time_limit(16m)
+  tab = open_city()
+  tab.click("City")
+  tab.click(map)
+  wait(250ms)
+  tab.reload()
+  wait(500ms)
+  expect tab.texts(css(".speeds dd")).map(text => text == "no cars") == [true, false, true]
+}
+
 test "without WebGPU, the page says so" {
   expect open_tab("/").is_visible("This page needs WebGPU.")
 }
