@@ -1,5 +1,8 @@
+import random
 import shading { Vec2, vec2 }
 import test_tabs { BrowserTab, TestColor, becomes_true, css, open_tab, wait }
+import ./brush { Reach }
+import ./page/toolbar
 import ./page/visits { color_on_map, look, map, open_city, pause_with_twin, point_on_map }
 import ./rules/census { Tally }
 import ./rules/district { District }
@@ -206,6 +209,40 @@ test "the paint outlasts a reload" {
   tab.reload()
   wait(500ms)
   expect tab.texts(css(".speeds dd")).map(text => text == "no cars") == [true, false, true]
+}
+
+test "every stroke is kept, whatever happens to the tab between them" {
+  set_time_limit(16m)
+  tab = open_city()
+  var rng = random.new(1), twin = World(), mishaps = List.filled_by(8, i => i % 4)
+  rng.shuffle(edit mishaps)
+  for mishap in mishaps {
+    (id, reach) = (rng.below(grid.junction_count), Reach.all[rng.below(3)])
+    kind = Kind.all[(Int(twin.city.junctions[id].kind()) + rng.between(1, 2)) % 3]
+    twin.obey(:paint(reach.around(id), kind))
+    tab.click(toolbar.title(kind))
+    tab.click(reach.title)
+    point_on_map(tab, layout.center_of(id))
+    tab.pointer_down()
+    tab.pointer_up()
+    wait(250ms)
+
+    match mishap {
+      0 => tab.reload()
+      1 => tab.visit("/?again")
+      2 => tab.click("Start over")
+      else => tab.lose_gpu(missing_for: 1s)
+    }
+
+    wait(3s)
+  }
+
+  // A new run's figures depend on every junction's kind.
+  twin.obey(:start_over)
+  tab.reload()
+  wait(500ms)
+  expect tab.texts(css(".totals dd"))[..2]
+    == [twin.census.cars.with_commas(), twin.census.arrived.with_commas()]
 }
 
 test "without WebGPU, the page says so" {
