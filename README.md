@@ -8,7 +8,7 @@ If you leave it alone, the timed lights lock up within about two minutes. The ro
 
 ## What you can do
 
-- **Paint** timed lights (T), sensing lights (S) or roundabouts (R), on one junction or on the whole city. The roofs take their junction's color.
+- **Paint** timed lights (T), sensing lights (S) or roundabouts (R), on one junction or on the whole city. The roofs take their junction's color. The paint outlasts a reload, though the cars don't, and a new tab begins afresh.
 - **Zoom** with the wheel or a pinch, until you can see single cars. Drag with Move (M), the right button or two fingers.
 - **Point at a junction** to watch it in the close-up, with the score of each of its phases.
 - **Use the keyboard** in place of a pointer. Tab to the map, where the arrows move the brush and the close-up, Enter paints, + and − zoom, and Shift with an arrow pans.

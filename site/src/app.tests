@@ -245,6 +245,22 @@ test "every stroke is kept, whatever happens to the tab between them" {
     == [twin.census.cars.with_commas(), twin.census.arrived.with_commas()]
 }
 
+test "saved paint that doesn't fit is ignored, and full storage doesn't stop the brush" {
+  set_time_limit(16m)
+  tab = open_city()
+  first = tab.texts(css(".totals dd"))
+  tab.store(:tab, "painting", `{"kinds":["roundabout"]}`)
+  tab.reload()
+  wait(500ms)
+  expect tab.texts(css(".totals dd")) == first
+
+  tab.set_storage_full(true)
+  tab.click("City")
+  tab.click(map)
+  wait(1s)
+  expect tab.texts(css(".speeds dd")).map(text => text == "no cars") == [true, false, true]
+}
+
 test "without WebGPU, the page says so" {
   expect open_tab("/").is_visible("This page needs WebGPU.")
 }

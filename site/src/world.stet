@@ -1,11 +1,11 @@
 // The city as it's watched. This turns seconds into ticks, and keeps what a picture needs from the
 // ticks before.
 import ./brush { Patch }
+import ./painting { Painting }
 import ./ride { Ride }
 import ./rules/car { Car }
 import ./rules/census { Census }
 import ./rules/city { City }
-import ./rules/district
 import ./rules/grid { JunctionId }
 import ./rules/junction { Kind }
 import ./rules/rush_hour
@@ -48,8 +48,8 @@ pub type World {
   pub readonly progress: F64 = 0.0,
 }
 
-pub fn World.new() -> World {
-  warmed_up(City(seed, id => Kind.all[Int(district.containing(id)) % Kind.all.size]), none)
+pub fn World.new(painting: Painting = Painting.first()) -> World {
+  warmed_up(City(seed, id => painting.kinds[id]), none)
 }
 
 fn warmed_up(take city: City, held_traffic: Traffic?) -> World {

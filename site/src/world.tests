@@ -1,4 +1,5 @@
 import ./brush { Reach }
+import ./rules/district
 
 test "starting over clears the rings, and keeps the paint" {
   set_time_limit(120s)

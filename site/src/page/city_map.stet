@@ -33,7 +33,9 @@ pub view CityMap() {
       on.blur={controls.lose_focus()}
     ></canvas>
     for place in District.all { <DistrictLabel place={place}/> }
-    <p id="map-help">"Arrows move the brush, and Enter paints. + and − zoom, and Shift+arrows pan."</p>
+    <p id="map-help">
+      "Arrows move the brush, and Enter paints. + and − zoom, and Shift+arrows pan."
+    </p>
     <buttons.Buttons
       can_zoom_in={controls.camera.zoom < most_zoom}
       can_zoom_out={controls.camera.zoom > 1}

@@ -3,6 +3,8 @@ import browser
 import gpu
 import graphics
 import shading { Camera2d, Vec2, vec2 }
+import storage
+import ../painting { Painting }
 import ../scene/scene { Scene }
 import ../scene/shapes { Shot }
 import ../world { World }
@@ -17,6 +19,9 @@ pub var has_gpu: Bool? = none
 var map: HTMLCanvasElement? = none
 var lens: HTMLCanvasElement? = none
 var is_scene_stale = true
+
+// Each tab has its own, so that two cities can be compared, and neither overwrites the other.
+live painting = storage.slot("painting", Painting.first(), area: :tab)
 
 pub fn show_map_on(canvas: HTMLCanvasElement) { @map = canvas }
 pub fn show_lens_on(canvas: HTMLCanvasElement) { @lens = canvas }
@@ -37,7 +42,7 @@ task find_gpu {
 
 // The world is kept on the CPU, so it just waits while there's no GPU.
 task play {
-  var world = World(), scene: Scene? = none
+  var world = World(@painting.value), scene: Scene? = none
   var last_frame = await Window.next_frame()
   loop {
     now = await Window.next_frame()
@@ -59,6 +64,7 @@ fn update(edit world: World, seconds: F64) {
   world.held_traffic = controls.held_traffic
   world.dry_paint(seconds)
   for order in orders { world.obey(order) }
+  if not orders.is_empty() { @painting.set(Painting.of(world.city)) }
   world.advance(seconds * controls.pace.factor)
   if orders.is_empty() and world.city.ticks == ticks { return }
 
