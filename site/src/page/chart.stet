@@ -10,27 +10,33 @@ const height = 64.0
 // The chart is at least this many samples wide, and squeezes as more come.
 const fewest_samples = 120
 
-// The points of a line, for values from 0 to `most`. Those that are missing are left out.
-fn points(values: [F64?], most: F64) -> Text {
+// The points of each line, for values from 0 to `most`. A value that's missing ends a line.
+fn lines(values: [F64?], most: F64) -> List<Text> {
   step = width / F64(max(values.size, fewest_samples) - 1)
   var found = List<Text>()
   for i, value in values {
     y = height * (1 - (value else continue) / most)
-    found.push("{(F64(i) * step).to_fixed(1)},{y.to_fixed(1)}")
+    point = "{(F64(i) * step).to_fixed(1)},{y.to_fixed(1)}"
+    if i == 0 or values[i - 1] is none {
+      found.push(point)
+    } else {
+      found[found.size - 1].add(" {point}")
+    }
   }
 
-  found.join(" ")
+  found
 }
 
-expect points([40.0, none, 10.0], 40) == "0.0,0.0 4.8,48.0"
+expect lines([40.0, none, 10.0, 20.0], 40) == ["0.0,0.0", "4.8,48.0 7.3,32.0"]
 
-fn speed_line(history: [Sample], kind: Kind) -> Text {
-  points(history.map(sample => sample.speeds[Int(kind)]), census.top_speed)
+fn speed_lines(history: [Sample], kind: Kind) -> List<Text> {
+  lines(history.map(sample => sample.speeds[Int(kind)]), census.top_speed)
 }
 
 fn traffic_area(history: [Sample]) -> Text {
+  top = lines(history.map(sample => some(F64(sample.traffic))), 150).join(" ")
   end = width * min(F64(history.size - 1) / F64(fewest_samples - 1), 1)
-  "0,{height} {points(history.map(sample => some(F64(sample.traffic))), 150)} {end},{height}"
+  "0,{height} {top} {end},{height}"
 }
 
 pub view Chart() {
@@ -38,7 +44,9 @@ pub view Chart() {
     <svg viewBox="0 0 {width} {height}" role="img" aria-label="A chart of recent speeds">
       <polygon points={traffic_area(readings.history)}/>
       for kind in Kind.all {
-        <polyline class="{kind.name}" points={speed_line(readings.history, kind)}/>
+        for i, line in speed_lines(readings.history, kind) key i {
+          <polyline class="{kind.name}" points={line}/>
+        }
       }
     </svg>
     <figcaption>"Average speed over time. The shade is the traffic."</figcaption>

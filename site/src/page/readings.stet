@@ -29,6 +29,7 @@ pub fn read(world: World) {
     }
   }
 
-  if @census != world.census { (@census, @history) = (world.census, world.history) }
+  if @census != world.census { @census = world.census }
+  if @history != world.history { @history = world.history }
   @wave = rush_hour.traffic_at(world.city.ticks)
 }
