@@ -261,6 +261,7 @@ test "saved paint that doesn't fit is ignored, and full storage doesn't stop the
   expect tab.texts(css(".speeds dd")).map(text => text == "no cars") == [true, false, true]
 }
 
-test "without WebGPU, the page says so" {
-  expect open_tab("/").is_visible("This page needs WebGPU.")
+test "without WebGPU, the page says so, and labels no districts" {
+  tab = open_tab("/")
+  expect tab.is_visible("This page needs WebGPU.") and tab.count(css(".district")) == 0
 }
