@@ -39,7 +39,7 @@ header p { margin: 0; color: var(--muted-foreground); line-height: 1.35; }
   background: color-mix(in srgb, var(--tint, white) 22%, transparent);
 }
 
-.map { position: relative; overflow: hidden; border-top: 1px solid var(--rule); background: var(--sea); }
+.map { position: relative; container-type: size; overflow: hidden; border-top: 1px solid var(--rule); background: var(--sea); }
 #map { position: absolute; width: 100%; height: 100%; outline-offset: -2px; cursor: crosshair; touch-action: none; }
 #map-help { position: absolute; bottom: 8px; left: 8px; margin: 0; padding: 1px 9px; border-radius: 10px; font-size: 12px; background: #060c18e6; pointer-events: none; }
 #map:not(:focus-visible) ~ #map-help { display: none; }
@@ -59,6 +59,9 @@ header p { margin: 0; color: var(--muted-foreground); line-height: 1.35; }
 }
 .district span { font-variant-numeric: tabular-nums; opacity: 0.8; }
 .district.locked { color: white; background: #c4161f; }
+@container (width < 580px) or (height < 390px) {
+  .district { padding: 0 5px; font-size: 8px; line-height: 12px; }
+}
 
 .key { display: flex; flex-wrap: wrap; justify-content: center; gap: 2px 20px; margin: 0; padding: 6px 14px; }
 .key li { display: flex; align-items: center; gap: 6px; margin: 0; font-size: 12px; color: var(--muted-foreground); }
@@ -99,6 +102,5 @@ aside small { font-size: 11.5px; }
   main { display: block; height: auto; }
   .stage { border: none; }
   .map { height: min(78vw, 70dvh); }
-  .district { padding: 0 5px; font-size: 8px; line-height: 12px; }
   .paint { flex: 1 0 40%; }
 }

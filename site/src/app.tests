@@ -268,10 +268,14 @@ test "without WebGPU, the page says so, and labels no districts" {
 
 test "each label that shows is on the map and clear of the others, with a GPU or without" {
   set_time_limit(16m)
-  tab = if each(true, false) { open_city() } else { open_tab("/") }
+  has_gpu = each(true, false)
+  tab = if has_gpu { open_city() } else { open_tab("/") }
   for (width, height) in [(1280, 800), (1920, 1080), (1024, 600), (768, 1024), (390, 800)] {
     tab.resize(width, height)
     wait(500ms)
+    expect tab.count(css(".district")) == if has_gpu { 12 } else { 0 }
+    if not has_gpu { continue }
+
     (frame, labels) = (tab.bounding_box(map), tab.bounding_boxes(css(".district")))
     for i, label in labels {
       expect frame.x <= label.x and label.x + label.width <= frame.x + frame.width

@@ -32,7 +32,9 @@ pub view CityMap() {
       on.keydown={controls.press_key(event)}
       on.blur={controls.lose_focus()}
     ></canvas>
-    for place in District.all { <DistrictLabel place={place}/> }
+    if player.has_gpu == true {
+      for place in District.all { <DistrictLabel place={place}/> }
+    }
     <p id="map-help">
       "Arrows move the brush, and Enter paints. + and − zoom, and Shift+arrows pan."
     </p>
