@@ -37,13 +37,14 @@ These are **proved** of the simulation, in site/src/rules.
 - **No car enters a full block.** No lane ever has more than ten cars, no two cars share a spot in a lane, and no car stands inside a junction. (lane.stet)
 - **No car disappears, or jumps.** The cars that have set out always equal those in the lanes plus those that have parked. A car leaves a lane only for the next one on its route, which is in the block that its turn leads to, or to park at the route's end. Of the viewer's orders, only "Start over" touches the cars. (streets.stet, trips.stet, ../world.stet)
 - **Every ring is a real circle of blocked cars.** Each of its lanes has ten cars, and the front one needs the next lane of the ring. Nothing that cars or lights do can ever clear it. (gridlock.stet, city.stet, streets.stet)
+- **Every ring is found,** within six ticks of closing, and is never forgotten. Its cars may still be rolling up to their last spots by then. (gridlock.stet, city.stet)
 - **Those rules hold in each tick of the city.** A tick rolls the cars once, parks those that have arrived, steps each junction once with its own lanes, and after that only adds cars. The compiler checks that nothing on the page has a car cross in any other way. (city.stet, ../app.stet)
 
 The proofs stop where the drawing begins. They show that a junction's lights are packed for the GPU without loss, and that a scene only asks for the outlines of real rings. They don't say what's drawn, or that any car's wait ever ends.
 
 These are **only tested.**
 
-- Every ring is found, and so is every queue that's stuck behind one. The search runs every six ticks, and is compared with a slow one.
+- No ring is listed twice, and every queue that's stuck behind one is found. The search is compared with a slow one.
 - An outline follows its ring's blocks and no others. That's tried on three shapes of ring. A test with a GPU also reads every sidewalk of the map before any ring, once some have locked, and after "Start over".
 - Drivers set out, on routes with one turn at most, and in light traffic every car arrives.
 - A sensing light's phases take turns when they all score 0. At a roundabout, a block's lanes take turns.

@@ -23,7 +23,11 @@ pub type City {
   rng: Rng,
 } where junctions.size == grid.junction_count
   claim every ring in @gridlock.rings { is_ring(@streets, ring) }
-  claim every method except [step] { identical(@streets, old @streets) }
+  claim every method except [step] {
+    identical(@streets, old @streets)
+      and identical(@gridlock, old @gridlock)
+      and @ticks == old @ticks
+  }
   // Between ticks, a junction only changes by being replaced with one that begins well.
   claim every method except [step] {
     every id: JunctionId {
@@ -107,6 +111,14 @@ pub fn City.step(edit self, traffic: Traffic) {
 
   // However the tick is put together, nobody runs a red light or an amber one.
   claim every from: LaneId { stops_at_light(old @streets, @streets, @junctions, from) }
+
+  // No ring goes unnoticed for more than six ticks.
+  claim @ticks == old @ticks + 1
+  claim if @ticks % 6 == 0 {
+    gridlock.has_every_ring(@gridlock.rings, @streets)
+  } else {
+    identical(@gridlock, old @gridlock)
+  }
 
   @streets.roll()
   @just_parked = park_arrivals(edit @streets)

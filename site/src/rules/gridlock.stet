@@ -3,6 +3,8 @@ import ./district { District }
 import ./grid { LaneId }
 import ./streets { Streets, is_ring }
 
+part proofs/gridlock
+
 pub type Ring = List<LaneId>
 
 // A lane is stuck if it's on a ring, or waits for one through a chain of full lanes.
@@ -18,16 +20,41 @@ fn blocker(streets: Streets, id: LaneId) -> LaneId? {
   if streets.lanes[next].is_full() { next } else { none }
 }
 
+// Each ring on the streets is among these, though it may begin at another of its lanes.
+pub spec fn has_every_ring(rings: [Ring], streets: Streets) -> Bool {
+  every ring: Ring {
+    if is_ring(streets, ring) {
+      any found in rings { covers(found, ring) }
+    }
+  }
+}
+
+spec fn covers(found: [LaneId], ring: [LaneId]) -> Bool {
+  every id in ring { found.has(id) }
+}
+
 // A lane waits for one other at most. So a chain of them either ends, runs into an earlier chain,
 // or runs into itself, and then it has found a ring.
 pub fn find(streets: Streets) -> Gridlock {
   claim every ring in result.rings { is_ring(streets, ring) }
+  claim has_every_ring(result.rings, streets)
 
   var rings = List<Ring>()
   var is_stuck = List.filled(grid.lane_count, false), is_seen = List.filled(grid.lane_count, false)
   for start in 0..grid.lane_count {
+    // A ring has been found by the time that any of its lanes has been seen or passed over.
+    invariant every ring: Ring {
+      if is_ring(streets, ring) and (any id in ring { id < start or is_seen[id] }) {
+        any found in rings { covers(found, ring) }
+      }
+    }
+
     if is_seen[start] or blocker(streets, start) is none { continue }
     chain = follow(streets, start, edit is_seen)
+    prove every ring: Ring { ends_on_ring(streets, ring, chain) } by {
+      meets_ring(streets, ring, chain)
+    }
+
     met = blocker(streets, chain[chain.size - 1]) else continue
     if chain.find(met) is some(at) {
       rings.push(chain[at..])
@@ -45,6 +72,10 @@ pub fn find(streets: Streets) -> Gridlock {
 fn follow(streets: Streets, start: LaneId, edit is_seen: [Bool]) -> List<LaneId> {
   claim result.size > 0
   claim every i in 1..result.size { blocker(streets, result[i - 1]) == result[i] }
+  claim if blocker(streets, result[result.size - 1]) is some(met) { is_seen[met] }
+  claim every id in 0..is_seen.size {
+    is_seen[id] == ((old is_seen)[id] or any each in result { each == id })
+  }
 
   var chain: List<LaneId> = [start]
   is_seen[start] = true
