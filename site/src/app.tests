@@ -186,18 +186,20 @@ test "with the slider at 0 the streets empty, and starting over fills them" {
   expect tab.texts(css(".totals dd"))[0] == World().census.cars.with_commas()
 }
 
-test "the paint outlasts the loss of the GPU" {
+test "the paint and the cars outlast the loss of the GPU" {
   set_time_limit(16m)
   tab = open_city()
   point_on_map(tab, vec2(0, 0))
   tab.pointer_down()
   tab.pointer_up()
   point_on_map(tab, vec2(100, 100))
-  wait(250ms)
+  wait(1s)
+  tab.click("Pause")
+  totals = tab.texts(css(".totals dd"))
   tab.lose_gpu(missing_for: 1s)
   wait(6s)
   look(tab)
-  expect kind_shown(tab, 0, 0) == :sensing
+  expect kind_shown(tab, 0, 0) == :sensing and tab.texts(css(".totals dd")) == totals
 }
 
 test "the paint outlasts a reload" {

@@ -47,6 +47,10 @@ pub type World {
   pub readonly parking: List<List<Car>> = [],
   pub readonly progress: F64 = 0.0,
 }
+  // Only an order can swap the city for a new one, or an earlier one, and so lose its cars.
+  claim every method except [obey] {
+    @city.ticks > old @city.ticks or identical(@city.streets, old @city.streets)
+  }
 
 pub fn World.new(painting: Painting = Painting.first()) -> World {
   warmed_up(City(seed, id => painting.kinds[id]), none)
