@@ -6,6 +6,17 @@ If you leave it alone, the timed lights lock up within about two minutes. The ro
 
     stet run    # serves it at http://127.0.0.1:8080
 
+## Questions for the owner
+
+The brief leaves these open. Each says what the program does today.
+
+1. **Should a sensing light limit how long a car waits?** It doesn't, since the greatest difference always wins. In the opening city, a car can sit at one for nearly two minutes with room ahead. A limit would be an exception to the brief's rule. Roundabouts have no limit either.
+2. **Should it count cars that are about to park?** It does, though they need no green, and that decides one or two changes of phase in a hundred. It also counts a lane as 0 where the difference would be negative.
+3. **Is a block full when one of its lanes is?** It's taken to be, for the cars that need that lane. So other cars can still drive along a block that's outlined in red.
+4. **Should drivers hear the traffic news?** They do, as told below, and it decides how much locks solid. After six minutes, 53% of the lanes are stuck. That would be 80% with no news, and 27% if a locked district's own drivers heeded it too. A district is only called "locked" if a ring passes through it, however much of it is stuck.
+5. **Should a car give way as it leaves a driveway?** It only waits for room in its own lane. So about one in seventy is drawn through another car as it fades in.
+6. **Should paint outlast its tab, or have an Undo?** Closing the tab loses it, and one touch of the City brush replaces it all. Keeping it for good would need a button that brings back the first layout.
+
 ## What you can do
 
 - **Paint** timed lights (T), sensing lights (S) or roundabouts (R), on one junction or on the whole city. The roofs take their junction's color. The paint outlasts a reload, though the cars don't, and a new tab begins afresh.
@@ -20,7 +31,7 @@ If you leave it alone, the timed lights lock up within about two minutes. The ro
 
 Each side of a block has three lanes, for left, straight and right, and each holds ten cars. A block is *full* for a car when the lane that it needs there is full.
 
-A timed light goes through four phases in a fixed cycle. At a roundabout, drivers wait for a gap in the circle. A sensing light gives each phase a *queue difference*. For each lane that the phase would serve, that counts the cars in it, less the cars in the lane that its front car needs next, but never less than 0. So a short queue can wait a long time beside a busy street.
+A timed light goes through four phases in a fixed cycle. At a roundabout, drivers wait for a gap in the circle. A sensing light gives each phase a *queue difference*. For each lane that the phase would serve, that counts the cars in it, less the cars in the lane that its front car needs next, but never less than 0. If the front car will park there, nothing is taken off.
 
 Drivers never change their routes. But they hear the traffic news before they leave, and put off a trip into a stuck queue, unless that's in their own district and it has a ring. Without this, the first ring would swallow the whole city.
 
@@ -33,11 +44,11 @@ These are **proved** of the simulation, in site/src/rules.
 - **At a light, a waiting car goes just when it has a green and room ahead.** There's room if its next lane isn't full, and it wouldn't cut in ahead of a car that's still on its way there. Within a lane, a car moves up whenever the next spot is free. (right_of_way.stet, junction.stet, lane.stet)
 - **A timed light keeps its cycle,** with greens of 14, 6, 14 and 6 ticks. Every lane has a green in one of them. (signal.stet)
 - **A sensing light picks the phase with the greatest queue difference,** counting each lane that the phase turns green once, and no other. A lane that's empty or blocked adds nothing. The light chooses when it's built, at every 11th tick of a green, and from the second tick on whenever its own phase's difference is 0. It changes at no other time. (sensing.stet)
-- **A driver gives way at a roundabout.** The circle has twelve places, and a car only enters if none is at its entrance, just past it or in the four places before it. No waiting car is left behind that still has such a gap, and room ahead. (right_of_way.stet, junction.stet)
+- **A driver gives way at a roundabout.** The circle has twelve places, and a car only enters if none is at its entrance, just past it or in the four places before it. Once it's open, no waiting car is left behind that still has such a gap, and room ahead. (right_of_way.stet, junction.stet)
 - **No car enters a full block.** No lane ever has more than ten cars, no two cars share a spot in a lane, and no car stands inside a junction. (lane.stet)
-- **No car disappears, or jumps.** The cars that have set out always equal those in the lanes plus those that have parked. A car leaves a lane only for the next one on its route, which is in the block that its turn leads to, or to park at the route's end. Of the viewer's orders, only "Start over" touches the cars. (streets.stet, trips.stet, ../world.stet)
+- **No car disappears, or jumps.** The cars that have set out always equal those in the lanes plus those that have parked. A car leaves a lane only for the next one on its route, which is in the block that its turn leads to, or to park at the route's end. Of the viewer's orders, only "Start over" touches the cars, and a world never starts over by itself. (streets.stet, trips.stet, ../world.stet)
 - **Every ring is a real circle of blocked cars.** Each of its lanes has ten cars, and the front one needs the next lane of the ring. Nothing that cars or lights do can ever clear it. (gridlock.stet, city.stet, streets.stet)
-- **Every ring is found,** within six ticks of closing, and is never forgotten. Its cars may still be rolling up to their last spots by then. (gridlock.stet, city.stet)
+- **Every ring is found,** within six ticks of closing, and stays found for the rest of the run. At first, its cars may still be rolling up to their last spots. (gridlock.stet, city.stet)
 - **Those rules hold in each tick of the city.** A tick rolls the cars once, parks those that have arrived, steps each junction once with its own lanes, and after that only adds cars. The compiler checks that nothing on the page has a car cross in any other way. (city.stet, ../app.stet)
 
 The proofs stop where the drawing begins. They show that a junction's lights are packed for the GPU without loss, and that a scene only asks for the outlines of real rings. They don't say what's drawn, or that any car's wait ever ends.
@@ -50,7 +61,8 @@ These are **only tested.**
 - A sensing light's phases take turns when they all score 0. At a roundabout, a block's lanes take turns.
 - The circle that drivers give way to has its cars at the same places as their lanes do. A freshly painted one counts as full until it opens.
 - The middles of cars in a junction stay a car's width apart, even when it's repainted. That leaves out cars that are fading in or out at a driveway, which can overlap others on the screen.
-- The picture and the page show the simulation. Each car is sent to the GPU once. Tests with a GPU look for cars, lights, roofs, islands, the brush and a ride's route, and read the page's figures.
+- The picture and the page show the simulation. Each car is sent to the GPU once. Tests with a GPU look for cars, lights, roofs, islands, the brush and a ride's route, and read the page's figures and its chart.
+- The keys paint and watch the same junctions as a mouse. Paint outlasts a reload, and both paint and cars outlast a lost GPU.
 
 These are **checked at run time,** and would panic: that a planned route stays inside the city, and the few dozen indexes and sums that the compiler hasn't proved safe. The rules above are about ticks that finish.
 
@@ -61,6 +73,6 @@ It has only been run on Chromium's software GPU, so its frame rate on a real one
 
 ## The code
 
-It's all in site/src. rules/ has the traffic, which is kept in whole numbers, and city.stet is the place to start. right_of_way.stet and the `spec fn`s say the rules again in their own terms, so that they can judge the code. Don't merge them with it. scene/ has the shaders, and page/ has the controls. world.stet turns the page's seconds and orders into the city's ticks.
+It's all in site/src. rules/ has the traffic, which is kept in whole numbers, and city.stet is the place to start. right_of_way.stet and the `spec fn`s say the rules again in their own terms, so that they can judge the code. Don't merge them with it. scene/ has the shaders, and page/ has the controls. world.stet turns the page's seconds and orders into the city's ticks. painting.stet is the one saved type, so run `stet accept` if it changes.
 
 The page uses Stet's look, icons, tooltips, toasts, shortcuts, gestures and zoom buttons. It leaves out extra/zoomable's frame, which enlarges a finished picture and takes every drag, because this map is drawn afresh at each scale and a drag has to paint.

@@ -31,10 +31,10 @@ test "a freshly painted sensing light begins with its greatest queue difference"
   }
 }
 
-test "a freshly painted light has no green in its first three ticks" {
+test "a freshly painted light has no green in its first ten ticks" {
   var city = City(1, _ => :roundabout)
   city.paint(0, each(Kind.timed, Kind.sensing))
-  run(edit city, 0, 3)
+  run(edit city, 0, 10)
   expect city.junctions[0].signal() is some(signal) and signal.green_for() < 0
 }
 

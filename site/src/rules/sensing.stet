@@ -13,7 +13,7 @@ pub fn lane_difference(streets: Streets, id: LaneId) -> Int {
   spec behind = streets.lanes[id].cars.size
   claim result == lane_score(streets, id)
 
-  // A lane that couldn't use a green never helps to win one.
+  // An empty or blocked lane never helps to win a green. One whose front car will park does.
   claim if result > 0 {
     behind > 0 and not (streets.lane_after(id) is some(next) and streets.lanes[next].is_full())
   }
