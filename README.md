@@ -6,17 +6,6 @@ If you leave it alone, the timed lights lock up within about two minutes. The ro
 
     stet run    # serves it at http://127.0.0.1:8080
 
-## Questions for the owner
-
-The brief leaves these open. Each says what the program does today.
-
-1. **Should a sensing light limit how long a car waits?** It doesn't, since the greatest difference always wins. In the opening city, a car can sit at one for nearly two minutes with room ahead. A limit would be an exception to the brief's rule. Roundabouts have no limit either.
-2. **Should it count cars that are about to park?** It does, though they need no green, and that decides one or two changes of phase in a hundred. It also counts a lane as 0 where the difference would be negative.
-3. **Is a block full when one of its lanes is?** It's taken to be, for the cars that need that lane. So other cars can still drive along a block that's outlined in red.
-4. **Should drivers hear the traffic news?** They do, as told below, and it decides how much locks solid. After six minutes, 53% of the lanes are stuck. That would be 80% with no news, and 27% if a locked district's own drivers heeded it too. A district is only called "locked" if a ring passes through it, however much of it is stuck.
-5. **Should a car give way as it leaves a driveway?** It only waits for room in its own lane. So about one in seventy is drawn through another car as it fades in.
-6. **Should paint outlast its tab, or have an Undo?** Closing the tab loses it, and one touch of the City brush replaces it all. Keeping it for good would need a button that brings back the first layout.
-
 ## What you can do
 
 - **Paint** timed lights (T), sensing lights (S) or roundabouts (R), on one junction or on the whole city. The roofs take their junction's color. The paint outlasts a reload, though the cars don't, and a new tab begins afresh.
@@ -26,6 +15,7 @@ The brief leaves these open. Each says what the program does today.
 - **Ride along** with one car, and see its route.
 - **Set the traffic** yourself, pause (P), or change the pace.
 - **Start over,** with the junctions as you've painted them. That begins a new run, with new cars, and is the only way to be rid of a ring.
+- **Compare runs** side by side, on the same drivers and at the same time on the clock.
 
 ## How it works
 
@@ -34,6 +24,34 @@ Each side of a block has three lanes, for left, straight and right, and each hol
 A timed light goes through four phases in a fixed cycle. At a roundabout, drivers wait for a gap in the circle. A sensing light gives each phase a *queue difference*. For each lane that the phase would serve, that counts the cars in it, less the cars in the lane that its front car needs next, but never less than 0. If the front car will park there, nothing is taken off.
 
 Drivers never change their routes. But they hear the traffic news before they leave, and put off a trip into a stuck queue, unless that's in their own district and it has a ring. Without this, the first ring would swallow the whole city.
+
+## Comparing runs
+
+**The clock.** A run begins when the page opens, or at "Start over". Six ticks make a second. The clock counts from the empty streets, so the city appears at 0:40. A locked district's label says when its first ring was found.
+
+**The same drivers.** The trips that are wanted at a tick, and their routes, depend only on the tick and the traffic level then. Runs that begin alike and are left alone have the same figures, at any pace.
+
+**The figures** count from 0:00.
+
+- *Trips wanted* always equal the drivers who stayed home, plus the cars out, plus the cars arrived. One that would go nowhere isn't a trip.
+- A driver who *stays home* was put off by the news, or else couldn't leave the driveway. Neither tries again.
+- *Time per trip* is all the time that cars have spent on the streets, even those still out, divided by the cars that have set out. It's a dash if none has.
+- The district that *locked first* is named with its time, and so are all that tie with it.
+
+**Kept runs.** "Start over" keeps the run that it ends, if that reached 0:50. The latest five are kept, and outlast a reload. A kept run's figures and its number never change, and no number is used twice in a tab. "Run again" starts over with the layout and the traffic setting that a run began with. So it replaces your paint, and keeps the run that it ends.
+
+**Side by side.** All the figures are for one time, which you pick in steps of ten seconds, from 0:40 up to the longest run's time, or 60:00 at most. It opens at the latest step that every run has reached. A run that hasn't reached that time says how far it got. Where two or more have figures, the most arrived and the least time per trip are highlighted. Ties are too, and two times tie if they read the same to one decimal.
+
+A run says "changed at 2:15" if that's when its paint or its traffic setting was first changed, and that's before the chosen time. A stroke that changes no junction doesn't count, but a change that you take back does.
+
+## Limits
+
+- **A wait has no limit.** At a sensing light the greatest difference always wins, so a car can sit there for minutes with room ahead. Roundabouts have no limit either.
+- **A sensing light counts cars that are about to park,** though they need no green.
+- **One full lane makes a block full,** for the cars that need that lane. So other cars can still drive along a block that's outlined in red.
+- **Drivers hear the traffic news,** and that decides how much locks solid. A district is only called "locked" if a ring passes through it, however much of it is stuck.
+- **A car doesn't give way as it leaves a driveway.** It only needs room in its own lane, so now and then one is drawn through another as it fades in.
+- **Paint belongs to its tab,** as kept runs do, and has no Undo. Closing the tab loses both, and one touch of the City brush replaces all the paint.
 
 ## The rules
 
