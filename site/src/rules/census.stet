@@ -37,7 +37,7 @@ pub fn Census.of(city: City) -> Census {
   var census = Census {
     cars: city.streets.car_count(),
     arrived: city.streets.parked,
-    locked: District.all.filter(place => city.gridlock.has_ring_in(place)),
+    locked: city.gridlock.locked_districts(),
   }
 
   for id in 0..grid.junction_count {

@@ -1,7 +1,6 @@
 // The whole simulation, which goes forward a tick at a time.
 import random { Rng }
 import ./car { Car, Passage, is_same_car }
-import ./district { District }
 import ./grid { JunctionId, LaneId }
 import ./gridlock { Gridlock }
 import ./junction { Junction, Kind, is_closed_for }
@@ -109,6 +108,10 @@ pub fn City.step(edit self, traffic: Traffic) {
 
   claim last Junction.step(_, left, _) returned _ and only_adds_cars(left, @streets)
 
+  // Nothing but the tick and the traffic has a say in which trips are wanted.
+  claim trips.start.calls.size == 1
+  claim before trips.start(_, _, wanted) { wanted == trips.wanted_at(old @ticks, traffic) }
+
   // However the tick is put together, nobody runs a red light or an amber one.
   claim every from: LaneId { stops_at_light(old @streets, @streets, @junctions, from) }
 
@@ -138,13 +141,7 @@ pub fn City.step(edit self, traffic: Traffic) {
     @junctions[id].step(edit @streets, id)
   }
 
-  spec crossed = @streets
-  for home in District.all {
-    invariant only_adds_cars(crossed, @streets)
-
-    trips.start(edit @streets, edit @rng, @gridlock, home, traffic)
-  }
-
+  trips.start(edit @streets, @gridlock, trips.wanted_at(@ticks, traffic))
   @ticks += 1
   if @ticks % ticks_between_searches == 0 { @gridlock = gridlock.find(@streets) }
 }

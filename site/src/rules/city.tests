@@ -1,3 +1,4 @@
+import ./district { District }
 import ./grid { LaneId }
 import ./rush_hour
 
@@ -107,4 +108,27 @@ test "in the first rush hour, timed lights lock up and sensing lights keep movin
   kinds = locked.map(place => city.junctions[place.junction_at(0, 0)].kind())
   expect kinds.count(kind => kind == :timed) >= 3 and not kinds.has(:sensing)
   expect city.streets.car_count() > 20_000
+}
+
+// Takes a step, and returns the routes of the cars that set out in it.
+fn new_routes(edit city: City, traffic: Traffic) -> List<List<LaneId>> {
+  first_id = city.streets.started
+  city.step(traffic)
+  city.streets.lanes
+    .flat_map(lane => lane.cars.filter(car => car.id >= first_id))
+    .map(car => car.route)
+}
+
+test "the same cars set out at a tick, whatever paint and traffic came before it" {
+  set_time_limit(120s)
+  var quiet = City(1, _ => :timed), busy = mixed_city()
+  for tick in 0..500 {
+    quiet.step(0)
+    busy.paint(tick, Kind.all[tick % 3])
+    busy.step(if tick < 10 { 30 } else { 0 })
+  }
+
+  expect busy.streets.parked > 400 and busy.streets.car_count() == 0
+  routes = new_routes(edit quiet, 100)
+  expect routes.size > 150 and new_routes(edit busy, 100) == routes
 }

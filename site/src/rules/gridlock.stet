@@ -14,6 +14,10 @@ pub fn Gridlock.has_ring_in(self, place: District) -> Bool {
   @rings.any(ring => ring.any(id => district.of_lane(id) == place))
 }
 
+pub fn Gridlock.locked_districts(self) -> List<District> {
+  District.all.filter(place => @has_ring_in(place))
+}
+
 // The full lane that this one's front car is waiting for.
 fn blocker(streets: Streets, id: LaneId) -> LaneId? {
   next = try streets.lane_after(id)

@@ -17,26 +17,40 @@ const peak_trips = 15
 const roaming_share = 0.15
 const roaming_blocks = 9
 
-// Starts one tick's trips from a district. A driver who can't get out of the driveway stays home.
-pub fn start(
-  edit streets: Streets,
-  edit rng: Rng,
-  news: Gridlock,
-  home: District,
-  traffic: Traffic,
-) {
+const drivers_seed = 2
+
+pub type Trip { home: District, route: Route }
+  claim joins_up(@route)
+
+// The trips that drivers want at a tick. Each tick has its own random numbers, and this sees
+// nothing of the city, so every run has the same drivers.
+pub fn wanted_at(tick: Size, traffic: Traffic) -> List<Trip> {
+  var rng = random.stream(drivers_seed, tick), wanted = List<Trip>()
+  for home in District.all {
+    // Rounding at random makes the average come out right.
+    for _ in 0..(traffic * peak_trips + rng.below(100)) / 100 {
+      if plan(edit rng, home) is some(route) { wanted.push(Trip { home, route }) }
+    }
+  }
+
+  wanted
+}
+
+// Starts one tick's trips. A driver who can't get out of the driveway stays home.
+pub fn start(edit streets: Streets, news: Gridlock, wanted: [Trip]) {
   claim keeps_rings(old streets, streets) and only_adds_cars(old streets, streets)
 
-  // Drivers hear the traffic news, and put off a trip into a stuck queue. Otherwise the first ring
-  // would swallow the whole city. But those who live in a locked district still brave its streets.
-  braved = if news.has_ring_in(home) { some(home) } else { none }
-
-  // Rounding at random makes the average come out right.
-  for _ in 0..(traffic * peak_trips + rng.below(100)) / 100 {
-    route = plan(edit rng, home) else continue
-    is_put_off = route.any(id => news.is_stuck[id] and district.of_lane(id) != braved)
-    if not is_put_off { _ = streets.set_out(route) }
+  locked = news.locked_districts()
+  for trip in wanted {
+    if not trip.is_put_off(news, locked) { _ = streets.set_out(trip.route) }
   }
+}
+
+// Drivers hear the traffic news, and put off a trip into a stuck queue. Otherwise the first ring
+// would swallow the whole city. But those who live in a locked district still brave its streets.
+fn Trip.is_put_off(self, news: Gridlock, locked: [District]) -> Bool {
+  braved = if locked.has(@home) { some(@home) } else { none }
+  @route.any(id => news.is_stuck[id] and district.of_lane(id) != braved)
 }
 
 // A route that begins in this district. It's none if the trip that was drawn goes nowhere.

@@ -14,10 +14,10 @@ test "each lane of a route leads to the next, with one turn at most" (seed: u32,
 
 // The routes of the cars that set out in 300 ticks, each of which has the streets to itself.
 fn routes_from(home: District, traffic: Traffic, news: Gridlock) -> List<Route> {
-  var rng = random.new(1), routes = List<Route>()
-  for _ in 0..300 {
+  var routes = List<Route>()
+  for tick in 0..300 {
     var streets = Streets()
-    start(edit streets, edit rng, news, home, traffic)
+    start(edit streets, news, wanted_at(tick, traffic).filter(trip => trip.home == home))
     for lane in streets.lanes {
       for car in lane.cars { routes.push(car.route) }
     }
@@ -44,4 +44,8 @@ test "only a locked district's own drivers set out toward its ring" {
   home = each(District.northgate, District.old_town)
   doomed = routes_from(home, 150, news).count(route => route.any(id => news.is_stuck[id]))
   expect (doomed > 0) == (home == :northgate)
+}
+
+test "each tick has other trips" {
+  expect Set.of(List.filled_by(100, tick => wanted_at(tick, 20))).size == 100
 }
