@@ -132,7 +132,12 @@ test "the figures and the specks on the map are those of the simulation" {
   twin = pause_with_twin(tab)
   census = twin.census
   expect tab.texts(css(".totals dd"))
-    == [census.cars.with_commas(), census.arrived.with_commas(), "0 of 12"]
+    == [census.figures.out.with_commas(), census.figures.arrived.with_commas(), "0 of 12"]
+  (started, figures) = (twin.city.streets.started, census.figures)
+  expect tab.texts(css(".trips dd")) == [
+    "{(F64(figures.car_ticks) / 6 / F64(started)).to_fixed(1)} s",
+    (figures.wanted - started).with_commas(),
+  ]
   expect tab.texts(css(".speeds dd")) == Kind.all.map(kind => in_words(census.at_kind(kind)))
   expect tab.texts(css(".district"))
     == District.all.map(place => "{place.title} {in_words(census.in_district(place))}")
@@ -183,7 +188,7 @@ test "with the slider at 0 the streets empty, and starting over fills them" {
   tab.click("Rising waves")
   tab.click("Start over")
   wait(250ms)
-  expect tab.texts(css(".totals dd"))[0] == World().census.cars.with_commas()
+  expect tab.texts(css(".totals dd"))[0] == World().census.figures.out.with_commas()
 }
 
 test "the paint and the cars outlast the loss of the GPU" {
@@ -244,7 +249,7 @@ test "every stroke is kept, whatever happens to the tab between them" {
   tab.reload()
   wait(500ms)
   expect tab.texts(css(".totals dd"))[..2]
-    == [twin.census.cars.with_commas(), twin.census.arrived.with_commas()]
+    == [twin.census.figures.out.with_commas(), twin.census.figures.arrived.with_commas()]
 }
 
 test "saved paint that doesn't fit is ignored, and full storage doesn't stop the brush" {

@@ -6,13 +6,12 @@ import ./ride { Ride }
 import ./rules/car { Car }
 import ./rules/census { Census }
 import ./rules/city { City }
+import ./rules/clock { ticks_per_second }
 import ./rules/grid { JunctionId }
 import ./rules/junction { Kind }
 import ./rules/rush_hour
 import ./rules/trips { Traffic }
 import ./scene/paths { parking_steps }
-
-const ticks_per_second = 6
 
 const seed = 1
 

@@ -45,7 +45,7 @@ pub fn pause_with_twin(tab: BrowserTab, most_ticks: Int = 300) -> World {
   tab.click("Pause")
 
   var twin = World()
-  while twin.census.arrived.with_commas() != tab.texts(css(".totals dd"))[1] {
+  while twin.census.figures.arrived.with_commas() != tab.texts(css(".totals dd"))[1] {
     expect twin.city.ticks < most_ticks
     twin.advance(0.25)
   }

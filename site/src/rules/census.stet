@@ -1,6 +1,7 @@
 // A count of the city's traffic at one moment.
 import ./city { City }
 import ./district { District }
+import ./figures { Figures }
 import ./grid { JunctionId }
 import ./junction { Kind }
 import ./movement
@@ -24,8 +25,7 @@ pub fn Tally.speed(self) -> F64? {
 // A car counts toward the junction that it's heading for. A district is `locked` if a ring passes
 // through it.
 pub type Census {
-  pub readonly cars: Int = 0,
-  pub readonly arrived: Int = 0,
+  pub readonly figures: Figures = Figures(),
   pub readonly locked: List<District> = [],
   by_district: List<Tally> = District.all.map(_ => Tally {}),
   by_kind: List<Tally> = Kind.all.map(_ => Tally {}),
@@ -34,11 +34,7 @@ pub type Census {
 pub fn Census.empty() -> Census { Census {} }
 
 pub fn Census.of(city: City) -> Census {
-  var census = Census {
-    cars: city.streets.car_count(),
-    arrived: city.streets.parked,
-    locked: city.gridlock.locked_districts(),
-  }
+  var census = Census { figures: city.figures, locked: city.gridlock.locked_districts() }
 
   for id in 0..grid.junction_count {
     tally = approaching(city.streets, id)

@@ -15,8 +15,8 @@ test "each car is counted in one district, and at one kind of junction" {
   for _ in 0..30 { city.step(50) }
 
   census = Census.of(city)
-  expect District.all.sum(place => census.in_district(place).cars) == census.cars
-  expect Kind.all.sum(kind => census.at_kind(kind).cars) == census.cars
+  expect District.all.sum(place => census.in_district(place).cars) == census.figures.out
+  expect Kind.all.sum(kind => census.at_kind(kind).cars) == census.figures.out
   expect census.at_kind(:roundabout) == census.in_district(:foundry)
   expect census.at_kind(:roundabout).cars > 100 and census.at_kind(:sensing).cars == 0
 }

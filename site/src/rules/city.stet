@@ -1,6 +1,7 @@
 // The whole simulation, which goes forward a tick at a time.
 import random { Rng }
 import ./car { Car, Passage, is_same_car }
+import ./figures { Figures }
 import ./grid { JunctionId, LaneId }
 import ./gridlock { Gridlock }
 import ./junction { Junction, Kind, is_closed_for }
@@ -18,13 +19,18 @@ pub type City {
   pub readonly junctions: List<Junction>,
   pub readonly gridlock: Gridlock,
   pub readonly just_parked: List<Car> = [],
+  pub readonly figures: Figures = Figures(),
   pub readonly ticks: Size = 0,
   rng: Rng,
 } where junctions.size == grid.junction_count
   claim every ring in @gridlock.rings { is_ring(@streets, ring) }
+  // The figures count the cars that are really there.
+  claim @figures.out == @streets.lanes.sum(lane => lane.cars.size)
+  claim @figures.arrived == @streets.parked
   claim every method except [step] {
     identical(@streets, old @streets)
       and identical(@gridlock, old @gridlock)
+      and @figures == old @figures
       and @ticks == old @ticks
   }
   // Between ticks, a junction only changes by being replaced with one that begins well.
@@ -111,6 +117,10 @@ pub fn City.step(edit self, traffic: Traffic) {
   // Nothing but the tick and the traffic has a say in which trips are wanted.
   claim trips.start.calls.size == 1
   claim before trips.start(_, _, wanted) { wanted == trips.wanted_at(old @ticks, traffic) }
+  claim @figures.wanted == old @figures.wanted + trips.wanted_at(old @ticks, traffic).size
+
+  // Each car that was out has spent one more tick on the streets.
+  claim @figures.car_ticks == old @figures.car_ticks + old @figures.out
 
   // However the tick is put together, nobody runs a red light or an amber one.
   claim every from: LaneId { stops_at_light(old @streets, @streets, @junctions, from) }
@@ -141,7 +151,8 @@ pub fn City.step(edit self, traffic: Traffic) {
     @junctions[id].step(edit @streets, id)
   }
 
-  trips.start(edit @streets, @gridlock, trips.wanted_at(@ticks, traffic))
+  turnout = trips.start(edit @streets, @gridlock, trips.wanted_at(@ticks, traffic))
+  @figures.count_tick(turnout, @just_parked.size)
   @ticks += 1
   if @ticks % ticks_between_searches == 0 { @gridlock = gridlock.find(@streets) }
 }

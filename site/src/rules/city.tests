@@ -132,3 +132,19 @@ test "the same cars set out at a tick, whatever paint and traffic came before it
   routes = new_routes(edit quiet, 100)
   expect routes.size > 150 and new_routes(edit busy, 100) == routes
 }
+
+test "the figures agree with a stopwatch on each car" {
+  var city = mixed_city(), set_out_at = List<Int>(), finished_ticks = 0
+  for _ in 0..200 {
+    city.step(100)
+    set_out_at.grow_by(city.streets.started - set_out_at.size, city.ticks)
+    finished_ticks += city.just_parked.sum(car => city.ticks - set_out_at[car.id])
+
+    still_out =
+      city.streets.lanes.flat_map(lane => lane.cars.map(car => city.ticks - set_out_at[car.id]))
+    expect city.figures.out == still_out.size
+    expect city.figures.car_ticks == finished_ticks + still_out.sum()
+  }
+
+  expect city.figures.arrived > 1000
+}

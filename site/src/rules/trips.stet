@@ -36,14 +36,29 @@ pub fn wanted_at(tick: Size, traffic: Traffic) -> List<Trip> {
   wanted
 }
 
-// Starts one tick's trips. A driver who can't get out of the driveway stays home.
-pub fn start(edit streets: Streets, news: Gridlock, wanted: [Trip]) {
+// What came of one tick's trips. Drivers are `put_off` by the news, or `shut_in` by a lane that has
+// no room at their driveway.
+pub data Turnout { wanted: Size = 0, put_off: Size = 0, shut_in: Size = 0, set_out: Size = 0 }
+  where wanted == put_off + shut_in + set_out
+
+// Starts one tick's trips. A driver who stays home doesn't try again.
+pub fn start(edit streets: Streets, news: Gridlock, wanted: [Trip]) -> Turnout {
   claim keeps_rings(old streets, streets) and only_adds_cars(old streets, streets)
+  claim result.wanted == wanted.size and streets.started == old streets.started + result.set_out
 
   locked = news.locked_districts()
+  var put_off = 0, shut_in = 0, set_out = 0
   for trip in wanted {
-    if not trip.is_put_off(news, locked) { _ = streets.set_out(trip.route) }
+    if trip.is_put_off(news, locked) {
+      put_off += 1
+    } else if streets.set_out(trip.route) {
+      set_out += 1
+    } else {
+      shut_in += 1
+    }
   }
+
+  Turnout { wanted: wanted.size, put_off, shut_in, set_out }
 }
 
 // Drivers hear the traffic news, and put off a trip into a stuck queue. Otherwise the first ring

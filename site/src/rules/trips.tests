@@ -17,7 +17,7 @@ fn routes_from(home: District, traffic: Traffic, news: Gridlock) -> List<Route> 
   var routes = List<Route>()
   for tick in 0..300 {
     var streets = Streets()
-    start(edit streets, news, wanted_at(tick, traffic).filter(trip => trip.home == home))
+    _ = start(edit streets, news, wanted_at(tick, traffic).filter(trip => trip.home == home))
     for lane in streets.lanes {
       for car in lane.cars { routes.push(car.route) }
     }
@@ -48,4 +48,22 @@ test "only a locked district's own drivers set out toward its ring" {
 
 test "each tick has other trips" {
   expect Set.of(List.filled_by(100, tick => wanted_at(tick, 20))).size == 100
+}
+
+test "a driver who's put off by the news isn't also counted at the driveway" {
+  var streets = Streets()
+  ring = routes_around(District.northgate.junction_at(7, 4))
+  for side in ring { queue_up(edit streets, side, 10) }
+
+  (local, stranger) =
+    (Trip { home: :northgate, route: ring[0] }, Trip { home: :old_town, route: ring[0] })
+  clear = Trip { home: :foundry, route: routes_around(District.foundry.junction_at(4, 4))[0] }
+  expect start(edit streets, gridlock.find(streets), [
+    stranger,
+    local,
+    stranger,
+    clear,
+    clear,
+    stranger,
+  ]) == Turnout { wanted: 6, put_off: 3, shut_in: 2, set_out: 1 }
 }
