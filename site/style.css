@@ -47,11 +47,12 @@ header p { margin: 0; color: var(--muted-foreground); line-height: 1.35; }
 
 .district {
   position: absolute;
-  translate: -50% -50%;
+  translate: -50% -0.5lh;
   padding: 0 9px;
   border-radius: 10px;
   font-size: 12px;
   line-height: 18px;
+  text-align: center;
   white-space: nowrap;
   color: #dfe8f5;
   background: #060c18e6;
@@ -59,6 +60,9 @@ header p { margin: 0; color: var(--muted-foreground); line-height: 1.35; }
 }
 .district span { font-variant-numeric: tabular-nums; opacity: 0.8; }
 .district.locked { color: white; background: #c4161f; }
+@container (width < 800px) or (height < 540px) {
+  .district.locked span { display: block; }
+}
 @container (width < 580px) or (height < 390px) {
   .district { padding: 0 5px; font-size: 8px; line-height: 12px; }
 }

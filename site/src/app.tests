@@ -97,7 +97,11 @@ test "just the blocks of rings are outlined in red, from when they lock until th
   look(tab)
   expect sidewalks.size >= 8 and red_sidewalks(tab) == sidewalks
 
-  names = twin.census.locked.map(place => "{place.title} locked")
+  names = twin.census.locked.map(place => {
+    time = twin.run.locked_at(place) else panic("it should have a time")
+    "{place.title} locked {time / 60}:{(time % 60).zero_pad(2)}"
+  })
+
   expect tab.texts(css(".district.locked")) == names
   expect tab.texts(css(".totals dd"))[2] == "{names.size} of 12"
 
@@ -134,7 +138,7 @@ test "the figures and the specks on the map are those of the simulation" {
   expect tab.texts(css(".totals dd"))
     == [census.figures.out.with_commas(), census.figures.arrived.with_commas(), "0 of 12"]
   (started, figures) = (twin.city.streets.started, census.figures)
-  expect tab.texts(css(".trips dd")) == [
+  expect tab.texts(css(".trips dd"))[1..] == [
     "{(F64(figures.car_ticks) / 6 / F64(started)).to_fixed(1)} s",
     (figures.wanted - started).with_commas(),
   ]

@@ -11,6 +11,7 @@ import ./rules/grid { JunctionId }
 import ./rules/junction { Kind }
 import ./rules/rush_hour
 import ./rules/trips { Traffic }
+import ./run { Run }
 import ./scene/paths { parking_steps }
 
 const seed = 1
@@ -39,6 +40,7 @@ pub type Order = paint(Patch, Kind) | start_over | ride_from(JunctionId) | end_r
 pub type World {
   pub held_traffic: Traffic? = none,
   pub readonly city: City,
+  pub readonly run: Run = Run(),
   pub readonly census: Census = Census.empty(),
   pub readonly history: List<Sample> = [],
   pub readonly ride: Ride? = none,
@@ -103,6 +105,7 @@ fn World.tick(edit self) {
 
 fn World.take_census(edit self, traffic: Traffic) {
   @census = Census.of(@city)
+  @run.add_second(@census.locked)
   @history.push(Sample { traffic, speeds: Kind.all.map(kind => @census.at_kind(kind).speed()) })
   if @history.size > most_samples { _ = @history.remove(0) }
 }

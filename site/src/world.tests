@@ -1,5 +1,6 @@
 import ./brush { Reach }
-import ./rules/district
+import ./page/controls { Pace }
+import ./rules/district { District }
 
 test "starting over clears the rings, and keeps the paint" {
   set_time_limit(120s)
@@ -37,7 +38,7 @@ test "the history has a sample for each second, and forgets those over six minut
 
 test "a ride stays with one car until that car parks" {
   var world = World()
-  world.obey(:ride_from(district.District.foundry.junction_at(4, 4)))
+  world.obey(:ride_from(District.foundry.junction_at(4, 4)))
   first = copy world.ride else panic("the junction should have cars")
   var visited = Set<Int>()
   while world.ride is some(ride) and world.city.ticks < 2000 {
@@ -48,4 +49,31 @@ test "a ride stays with one car until that car parks" {
 
   expect visited.size == first.lanes_left().size and visited.size > 3
   expect world.city.just_parked.any(car => car.id == first.car.id)
+}
+
+test "the clock reads 0:59 after 119 ticks and 1:00 after 120, at any pace" {
+  pace = each(Pace.slow, Pace.normal, Pace.fast)
+  var world = World()
+  expect world.run.seconds == 40
+  for (ticks, seconds) in [(119, 59), (120, 60)] {
+    while world.city.ticks < 240 + ticks { world.advance(pace.factor / 60) }
+    expect world.run.seconds == seconds
+  }
+}
+
+test "a district's time is that of its first ring, and nobody is put off before the city's" {
+  set_time_limit(120s)
+  var world = World(), first_rings = Map<District, Int>()
+  world.held_traffic = 150
+  for _ in 0..600 {
+    world.tick()
+    if first_rings.is_empty() { expect world.city.figures.put_off == 0 }
+    for id in world.city.gridlock.rings.flat_map(ring => ring) {
+      _ = first_rings.get_or_insert(district.of_lane(id), world.city.ticks / 6)
+    }
+
+    for place in District.all { expect world.run.locked_at(place) == first_rings.get(place) }
+  }
+
+  expect first_rings.size >= 4 and world.city.figures.put_off > 0
 }

@@ -4,6 +4,7 @@ import shading { vec2 }
 import extra/gestures { Motion }
 import extra/zoomable/buttons
 import ../camera { most_zoom }
+import ../rules/clock
 import ../rules/district { District }
 import ../scene/layout { center_of, pitch }
 import ./controls
@@ -51,13 +52,22 @@ pub view CityMap() {
 view DistrictLabel(place: District) {
   live middle = center_of(place.junction_at(district.columns / 2, 0))
   live at = controls.camera.to_screen(@middle - vec2(0, pitch / 2)).to_f64()
-  live is_locked = readings.census.locked.has(place)
+  live locked_at = readings.run.locked_at(place)
 
-  <div class="district" class.locked={@is_locked} style.left="{@at.x}px" style.top="{@at.y}px">
+  <div
+    class="district"
+    class.locked={@locked_at is not none}
+    style.left="{@at.x}px"
+    style.top="{@at.y}px"
+  >
     <b>{place.title}</b>
     " "
     <span>
-      if @is_locked { "locked" } else { {speed_text(readings.census.in_district(place))} }
+      if @locked_at is some(time) {
+        "locked {clock.text(time)}"
+      } else {
+        {speed_text(readings.census.in_district(place))}
+      }
     </span>
   </div>
 }

@@ -43,6 +43,7 @@ task find_gpu {
 // The world is kept on the CPU, so it just waits while there's no GPU.
 task play {
   var world = World(@painting.value), scene: Scene? = none
+  readings.read(world)
   var last_frame = await Window.next_frame()
   loop {
     now = await Window.next_frame()

@@ -4,9 +4,11 @@ import ../inspection { Inspection }
 import ../rules/grid { JunctionId }
 import ../rules/census { Census }
 import ../rules/rush_hour
+import ../run { Run }
 import ../world { Sample, World }
 
 pub var census = Census.empty()
+pub var run = Run()
 pub var history: List<Sample> = []
 pub var inspection: Inspection? = none
 
@@ -30,6 +32,7 @@ pub fn read(world: World) {
   }
 
   if @census != world.census { @census = world.census }
+  if @run != world.run { @run = world.run }
   if @history != world.history { @history = world.history }
   @wave = rush_hour.traffic_at(world.city.ticks)
 }

@@ -1,5 +1,6 @@
 // How the city is doing.
 import ../rules/census { Tally }
+import ../rules/clock
 import ../rules/district { District }
 import ../rules/figures { Figures }
 import ../rules/junction { Kind }
@@ -19,6 +20,11 @@ pub view Scoreboard() {
   live figures = readings.census.figures
 
   <section aria-label="How the city is doing">
+    <dl class="figures trips">
+      <div><dt>"Clock"</dt><dd id="clock">{clock.text(readings.run.seconds)}</dd></div>
+      <div><dt>"Time per trip"</dt><dd>{trip_time_text(@figures)}</dd></div>
+      <div><dt>"Stayed home"</dt><dd>{@figures.stayed_home().with_commas()}</dd></div>
+    </dl>
     <dl class="figures totals">
       <div><dt>"Cars out"</dt><dd>{@figures.out.with_commas()}</dd></div>
       <div><dt>"Arrived"</dt><dd>{@figures.arrived.with_commas()}</dd></div>
@@ -26,10 +32,6 @@ pub view Scoreboard() {
         <dt>"Districts locked"</dt>
         <dd>"{readings.census.locked.size} of {District.all.size}"</dd>
       </div>
-    </dl>
-    <dl class="figures trips">
-      <div><dt>"Time per trip"</dt><dd>{trip_time_text(@figures)}</dd></div>
-      <div><dt>"Stayed home"</dt><dd>{@figures.stayed_home().with_commas()}</dd></div>
     </dl>
     <dl class="figures speeds">
       for kind in Kind.all {

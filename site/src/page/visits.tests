@@ -21,6 +21,8 @@ pub fn open_city(browser: Str = "tab") -> BrowserTab {
   tab
 }
 
+pub fn time_shown(tab: BrowserTab) -> Text { tab.texts(css("#clock"))[0] }
+
 pub fn look(tab: BrowserTab) {
   tab.set_gpu_drawing(true)
   wait(250ms)
