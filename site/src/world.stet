@@ -11,7 +11,7 @@ import ./rules/grid { JunctionId }
 import ./rules/junction { Kind }
 import ./rules/rush_hour
 import ./rules/trips { Traffic }
-import ./run { Run }
+import ./run { Run, Setup }
 import ./scene/paths { parking_steps }
 
 const seed = 1
@@ -33,14 +33,20 @@ const seconds_to_dry = 0.8
 pub data Splash { patch: Patch, kind: Kind, wetness: F64 = 1.0 }
 
 // Something that the viewer wants done.
-pub type Order = paint(Patch, Kind) | start_over | ride_from(JunctionId) | end_ride
+pub type Order =
+  | paint(Patch, Kind)
+  | hold_traffic(Traffic?)
+  | start_over
+  | run_again(Setup)
+  | ride_from(JunctionId)
+  | end_ride
 
 // `parking` has the cars that parked at each of the last few ticks, with the latest first.
 // `progress` goes from 0 to 1 during a tick. With no `held_traffic`, it comes in waves.
 pub type World {
-  pub held_traffic: Traffic? = none,
+  pub readonly held_traffic: Traffic?,
   pub readonly city: City,
-  pub readonly run: Run = Run(),
+  pub readonly run: Run,
   pub readonly census: Census = Census.empty(),
   pub readonly history: List<Sample> = [],
   pub readonly ride: Ride? = none,
@@ -53,31 +59,50 @@ pub type World {
     @city.ticks > old @city.ticks or identical(@city.streets, old @city.streets)
   }
 
-pub fn World.new(painting: Painting = Painting.first()) -> World {
-  warmed_up(City(seed, id => painting.kinds[id]), none)
-}
+pub fn World.new(painting: Painting = Painting.first()) -> World { warmed_up(Setup { painting }) }
 
-fn warmed_up(take city: City, held_traffic: Traffic?) -> World {
-  var world = World { city, held_traffic }
+fn warmed_up(setup: Setup) -> World {
+  city = City(seed, id => setup.painting.kinds[id])
+  var world = World { city, run: Run(setup), held_traffic: setup.held_traffic }
   for _ in 0..warm_up_ticks { world.tick() }
   world
 }
 
-pub fn World.obey(edit self, order: Order) {
-  claim order is :start_over or identical(@city.streets, old @city.streets)
+// Returns the run that the order ends, if it ends one.
+pub fn World.obey(edit self, order: Order) -> ignorable Run? {
+  claim if order is :start_over | :run_again(_) {
+    result == old @run
+  } else {
+    result is none and identical(@city.streets, old @city.streets)
+  }
 
   match order {
     :paint(patch, kind) => @paint(patch, kind)
-    :start_over => self = warmed_up(City(seed, id => @city.junctions[id].kind()), @held_traffic)
+    :hold_traffic(level) => @hold_traffic(level)
+    :start_over => return replace(edit self, warmed_up(@setup_now())).run
+    :run_again(setup) => return replace(edit self, warmed_up(setup)).run
     :ride_from(id) => @ride = Ride.from(@city, id)
     :end_ride => @ride = none
   }
+
+  none
+}
+
+fn World.setup_now(self) -> Setup {
+  Setup { painting: Painting.of(@city), held_traffic: @held_traffic }
 }
 
 fn World.paint(edit self, patch: Patch, kind: Kind) {
   changed = patch.junctions().filter(id => @city.junctions[id].kind() != kind)
+  if changed.is_empty() { return }
   for id in changed { @city.paint(id, kind) }
-  if not changed.is_empty() { @splashes.push(Splash { patch, kind }) }
+  @splashes.push(Splash { patch, kind })
+  @run.note_change()
+}
+
+fn World.hold_traffic(edit self, level: Traffic?) {
+  if level != @held_traffic { @run.note_change() }
+  @held_traffic = level
 }
 
 // This is apart from `advance`, since paint dries even while the traffic is paused.
@@ -105,7 +130,7 @@ fn World.tick(edit self) {
 
 fn World.take_census(edit self, traffic: Traffic) {
   @census = Census.of(@city)
-  @run.add_second(@census.locked)
+  @run.add_second(@city.figures, @census.locked)
   @history.push(Sample { traffic, speeds: Kind.all.map(kind => @census.at_kind(kind).speed()) })
   if @history.size > most_samples { _ = @history.remove(0) }
 }

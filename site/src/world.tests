@@ -5,12 +5,12 @@ import ./rules/district { District }
 test "starting over clears the rings, and keeps the paint" {
   set_time_limit(120s)
   var world = World()
-  world.held_traffic = 150
+  world.obey(:hold_traffic(150))
   while world.census.locked.is_empty() { world.advance(1) }
   world.obey(:paint(Reach.district.around(0), :roundabout))
   kinds = world.city.junctions.map(each => each.kind())
 
-  world.held_traffic = none
+  world.obey(:hold_traffic(none))
   world.obey(:start_over)
   expect world.city.junctions.map(each => each.kind()) == kinds and kinds[0] == :roundabout
   expect world.census.locked.is_empty() and world.city.ticks == warm_up_ticks
@@ -31,7 +31,7 @@ test "the history has a sample for each second, and forgets those over six minut
   expect world.history.size == 40 and world.history[39].traffic == 100
   expect world.history[39].speeds == Kind.all.map(kind => world.census.at_kind(kind).speed())
 
-  world.held_traffic = 0
+  world.obey(:hold_traffic(0))
   for _ in 0..4 * 361 { world.advance(0.25) }
   expect world.history.size == 360 and world.history.all(sample => sample.traffic == 0)
 }
@@ -64,7 +64,7 @@ test "the clock reads 0:59 after 119 ticks and 1:00 after 120, at any pace" {
 test "a district's time is that of its first ring, and nobody is put off before the city's" {
   set_time_limit(120s)
   var world = World(), first_rings = Map<District, Int>()
-  world.held_traffic = 150
+  world.obey(:hold_traffic(150))
   for _ in 0..600 {
     world.tick()
     if first_rings.is_empty() { expect world.city.figures.put_off == 0 }

@@ -55,7 +55,7 @@ test "the chart has each second's speeds and no others, whatever the traffic and
   for round in 0..16 {
     traffic = [0, 0, 20][rng.below(3)]
     tab.type("Traffic", "{traffic}")
-    twin.held_traffic = traffic
+    twin.obey(:hold_traffic(traffic))
     if round % 4 == 0 {
       tab.click("Start over")
       twin.obey(:start_over)

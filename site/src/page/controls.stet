@@ -49,10 +49,14 @@ var pointers = gestures.Pointers()
 var is_painting = false
 
 pub fn choose_pace(chosen: Pace) { @pace = chosen }
-pub fn hold_traffic(level: Traffic?) { @held_traffic = level }
 pub fn choose_paint(kind: Kind?) { @paint = kind }
 pub fn choose_reach(chosen: Reach) { @reach = chosen }
 pub fn move_camera(motion: Motion) { @camera.follow(motion) }
+
+pub fn hold_traffic(level: Traffic?) {
+  @held_traffic = level
+  send(:hold_traffic(level))
+}
 
 pub fn resize_map(size: Vec2) {
   if @camera.screen != size { @camera.screen = size }

@@ -62,7 +62,6 @@ task play {
 
 fn update(edit world: World, seconds: F64) {
   (orders, ticks) = (controls.take_orders(), world.city.ticks)
-  world.held_traffic = controls.held_traffic
   world.dry_paint(seconds)
   for order in orders { world.obey(order) }
   if not orders.is_empty() { @painting.set(Painting.of(world.city)) }

@@ -1,14 +1,15 @@
 // The figures that the page shows, which the player copies here from the world.
 import widgets/toasts
 import ../inspection { Inspection }
+import ../painting { Painting }
 import ../rules/grid { JunctionId }
 import ../rules/census { Census }
 import ../rules/rush_hour
-import ../run { Run }
+import ../run { Run, Setup }
 import ../world { Sample, World }
 
 pub var census = Census.empty()
-pub var run = Run()
+pub var run = Run(Setup { painting: Painting.first() })
 pub var history: List<Sample> = []
 pub var inspection: Inspection? = none
 
