@@ -1,4 +1,5 @@
 // The record of one run, which is written as it goes. Its times are whole seconds from 0:00.
+import json { Json }
 import ./painting { Painting }
 import ./rules/district { District }
 import ./rules/figures { Figures }
@@ -37,6 +38,8 @@ pub type Run {
       if step <= old @seconds { @at(step) == (old self).at(step) }
     }
   }
+
+pub Run is Json
 
 pub fn Run.new(setup: Setup) -> Run { Run { setup, seconds: 0, figures: [Figures()], locks: [] } }
 

@@ -9,6 +9,7 @@ import ../scene/scene { Scene }
 import ../scene/shapes { Shot }
 import ../world { World }
 import ./controls
+import ./kept_runs
 import ./overlay
 import ./readings
 
@@ -63,7 +64,10 @@ task play {
 fn update(edit world: World, seconds: F64) {
   (orders, ticks) = (controls.take_orders(), world.city.ticks)
   world.dry_paint(seconds)
-  for order in orders { world.obey(order) }
+  for order in orders {
+    if world.obey(order) is some(ended) { kept_runs.keep(ended) }
+  }
+
   if not orders.is_empty() { @painting.set(Painting.of(world.city)) }
   world.advance(seconds * controls.pace.factor)
   if orders.is_empty() and world.city.ticks == ticks { return }

@@ -23,6 +23,13 @@ pub fn open_city(browser: Str = "tab") -> BrowserTab {
 
 pub fn time_shown(tab: BrowserTab) -> Text { tab.texts(css("#clock"))[0] }
 
+// Leaves the page paused at that time.
+pub fn play_until(tab: BrowserTab, time: Str) {
+  tab.click("Play")
+  while time_shown(tab) != time { wait(250ms) }
+  tab.click("Pause")
+}
+
 pub fn look(tab: BrowserTab) {
   tab.set_gpu_drawing(true)
   wait(250ms)

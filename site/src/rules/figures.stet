@@ -1,4 +1,5 @@
 // What has become of every trip that was wanted, since the streets were empty.
+import json { Json }
 import ./clock { ticks_per_second }
 import ./trips { Turnout }
 
@@ -12,6 +13,8 @@ pub type Figures {
   pub readonly car_ticks: Size = 0,
 }
   claim @wanted == @put_off + @shut_in + @out + @arrived
+
+pub Figures is Json
 
 pub fn Figures.new() -> Figures { Figures {} }
 
