@@ -100,6 +100,26 @@ figcaption { margin-top: 2px; font-size: 11.5px; color: var(--muted-foreground);
 .scores .green { --tint: #3dff7a; border-color: var(--tint); background: #3dff7a1c; }
 aside small { font-size: 11.5px; }
 
+dialog.compare { width: 1180px; max-width: calc(100vw - 16px); max-height: calc(100dvh - 16px); margin: 8px auto auto; padding: 0 16px 16px; scroll-padding-top: 100px; background: var(--panel); }
+.compare > header { position: sticky; top: 0; z-index: 5; display: flex; flex-wrap: wrap; align-items: center; justify-content: space-between; gap: 4px 20px; margin: 0; padding: 10px 0; background: var(--panel); }
+.compare h2 { flex: none; min-width: 8em; margin: 0; font-variant-numeric: tabular-nums; }
+.compare > p { margin: 6px 0; font-size: 12px; }
+.compare > p span { color: var(--tint); }
+.time-picker { display: flex; flex: 1; align-items: center; gap: 10px; }
+.time-picker input { flex: 1; min-width: 0; }
+.runs { margin: 0; }
+.runs tr { --row-background: var(--panel); }
+.runs th { font-size: 12px; white-space: normal; background: var(--panel); }
+.runs td { padding-block: 3px; }
+.runs mark { margin: 0 -5px; padding: 2px 5px; border-radius: 5px; font-weight: 700; color: #3dff7a; background: #3dff7a24; }
+.run { display: flex; align-items: center; gap: 10px; line-height: 1.2; }
+.run svg { flex: none; width: 72px; height: 48px; border-radius: 3px; shape-rendering: crispEdges; }
+.run path { fill: var(--tint); }
+.run small { display: block; font-size: 11.5px; font-weight: normal; }
+.run-actions { display: grid; gap: 2px; }
+
+/* They would lie over the comparison, which has the same news. */
+main:has(.compare) .toasts { display: none; }
 .toasts { --toasts-inset: auto auto 8px 8px; max-width: 304px; }
 
 @media (max-width: 760px) {
@@ -107,4 +127,5 @@ aside small { font-size: 11.5px; }
   .stage { border: none; }
   .map { height: min(78vw, 70dvh); }
   .paint { flex: 1 0 40%; }
+  .time-picker { order: 1; flex-basis: 100%; }
 }

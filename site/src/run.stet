@@ -5,8 +5,9 @@ import ./rules/district { District }
 import ./rules/figures { Figures }
 import ./rules/trips { Traffic }
 
-// Runs can be compared every ten seconds, for their first hour.
+// Runs can be compared every ten seconds, from when the city appears until the hour is up.
 pub const seconds_per_step = 10
+pub const first_step = 40
 pub const last_step = 3600
 pub type Step = Int where 0 <= it <= last_step and it % seconds_per_step == 0
 

@@ -11,13 +11,13 @@ import ./rules/grid { JunctionId }
 import ./rules/junction { Kind }
 import ./rules/rush_hour
 import ./rules/trips { Traffic }
-import ./run { Run, Setup }
+import ./run { Run, Setup, first_step }
 import ./scene/paths { parking_steps }
 
 const seed = 1
 
 // The city runs this long before anyone sees it, so that its streets aren't empty.
-const warm_up_ticks = 240
+const warm_up_ticks = first_step * ticks_per_second
 
 // A slow machine lets the city slow down, and doesn't try to catch up.
 const most_ticks_per_frame = 2.0

@@ -9,6 +9,7 @@ import ../rules/grid { JunctionId }
 import ../rules/junction { Kind }
 import ../rules/movement { Heading }
 import ../rules/trips { Traffic }
+import ../run { Setup }
 import ../scene/layout
 import ../world { Order }
 
@@ -56,6 +57,11 @@ pub fn move_camera(motion: Motion) { @camera.follow(motion) }
 pub fn hold_traffic(level: Traffic?) {
   @held_traffic = level
   send(:hold_traffic(level))
+}
+
+pub fn run_again(setup: Setup) {
+  @held_traffic = setup.held_traffic
+  send(:run_again(setup))
 }
 
 pub fn resize_map(size: Vec2) {

@@ -1,5 +1,6 @@
 // The controls for traffic and time.
 import icons { Icon }
+import ./compare { CompareButton }
 import ./controls { Pace }
 import ./keys
 import ./readings
@@ -60,5 +61,6 @@ pub view Dials() {
     if not readings.census.locked.is_empty() {
       <small class="muted">"No light can undo a ring. Repaint, then start over."</small>
     }
+    <CompareButton/>
   </section>
 }

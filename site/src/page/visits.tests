@@ -1,6 +1,8 @@
 // Helpers for the tests that open the page.
+import json
 import shading { Vec2 }
 import test_tabs { BrowserTab, TestColor, css, open_blank_tab, wait }
+import ../logbook { Logbook }
 import ../world { World }
 
 pub const map = css("#map")
@@ -17,6 +19,14 @@ pub fn open_city(browser: Str = "tab") -> BrowserTab {
     (1280 + 1110 - usual.width).to_int_clamped(),
     (800 + 750 - usual.height).to_int_clamped(),
   )
+  wait(500ms)
+  tab
+}
+
+pub fn open_with_runs(book: Logbook) -> BrowserTab {
+  tab = open_city()
+  tab.store(:tab, "runs", json.encode(book))
+  tab.reload()
   wait(500ms)
   tab
 }
