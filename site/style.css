@@ -118,6 +118,29 @@ dialog.compare { width: 1180px; max-width: calc(100vw - 16px); max-height: calc(
 .run small { display: block; font-size: 11.5px; font-weight: normal; }
 .run-actions { display: grid; gap: 2px; }
 
+/* Runs that are alike lie on top of each other, so the later lines have gaps to see through. */
+.line-0 { --tint: #4fc3ff; }
+.line-1 { --tint: #ffa630; stroke-dasharray: 12 4; }
+.line-2 { --tint: #ff7ac8; stroke-dasharray: 7 4; }
+.line-3 { --tint: #c8f04a; stroke-dasharray: 9 4 2 4; }
+.line-4 { --tint: #ff6b6b; stroke-dasharray: 4 5; }
+.line-5 { --tint: #ffffff; stroke-dasharray: 2 4; }
+.arrivals figcaption { display: flex; flex-wrap: wrap; gap: 2px 14px; font-size: 12px; color: inherit; }
+.arrivals figcaption span { display: flex; align-items: center; gap: 5px; color: var(--tint); }
+.arrivals figcaption svg { width: 28px; }
+.arrivals svg { border: none; }
+.arrivals polyline { stroke-width: 2; vector-effect: non-scaling-stroke; }
+.plot { position: relative; height: 180px; margin: 24px 18px 20px 62px; }
+.plot > *, .plot small { position: absolute; }
+.plot svg { height: 100%; }
+.plot small { line-height: 14px; white-space: nowrap; color: var(--muted-foreground); }
+.plot .count { width: 100%; border-top: 1px solid var(--rule); }
+.plot .count small { right: calc(100% + 6px); top: -7px; }
+.plot .time, .plot .chosen { height: 100%; border-left: 1px solid var(--rule); }
+.plot .time small { top: calc(100% + 8px); translate: -50%; }
+.plot .chosen { border-color: white; }
+.plot .chosen small { bottom: calc(100% + 8px); translate: -50%; font-weight: 700; color: white; }
+
 /* They would lie over the comparison, which has the same news. */
 main:has(.compare) .toasts { display: none; }
 .toasts { --toasts-inset: auto auto 8px 8px; max-width: 304px; }

@@ -4,6 +4,7 @@ import widgets/dialog
 import ../comparison
 import ../rules/clock
 import ../run { Step, first_step, seconds_per_step }
+import ./arrivals_chart { ArrivalsChart }
 import ./kept_runs
 import ./run_table { RunTable }
 
@@ -48,6 +49,7 @@ view Comparison(on.close) {
       " and "
       <span class="roundabout">"roundabouts"</span> "."
     </p>
+    <ArrivalsChart entries={@entries} chosen={@step} end={@farthest}/>
   </dialog.Dialog>
 }
 
