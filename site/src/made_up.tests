@@ -36,12 +36,17 @@ pub fn logbook_of(runs: [Run]) -> Logbook {
 
 // Five runs of over an hour, with long figures, notes and ties.
 pub fn crowded_logbook() -> Logbook {
-  logbook_of(List.filled_by(5, i => steady_run(
-    3600 + i,
-    cars: 1500 - 300 * i,
-    trip_seconds: 1200 - 250 * i,
-    locks: District.all[..[12, 3, 1, 1, 0][i]].map(place => Lock { place, at: 3542 }),
-    changed_at: 3000,
-    setup: Setup { painting: Painting.first(), held_traffic: 150 },
-  )))
+  logbook_of(
+    List.filled_by(
+      5,
+      i => steady_run(
+        3600 + i,
+        cars: 1500 - 300 * i,
+        trip_seconds: 1200 - 250 * i,
+        locks: District.all[..[12, 3, 1, 1, 0][i]].map(place => Lock { place, at: 3542 }),
+        changed_at: 3000,
+        setup: Setup { painting: Painting.first(), held_traffic: 150 },
+      ),
+    )
+  )
 }

@@ -33,20 +33,25 @@ pub type Run {
   pub readonly changed_at: Size? = none,
 }
   claim @figures.size == min(@seconds, 3600) / 10 + 1
-  // Nothing rewrites the past.
-  claim every method {
-    @setup == old @setup and every step: Step {
-      if step <= old @seconds { @at(step) == (old self).at(step) }
-    }
-  }
+  claim every method { keeps_past(old self, self) }
 
 pub Run is Json
+
+pub spec fn keeps_past(before: Run, after: Run) -> Bool {
+  after.setup == before.setup and after.seconds >= before.seconds and every step: Step {
+    if step <= before.seconds { after.at(step) == before.at(step) }
+  }
+}
 
 pub fn Run.new(setup: Setup) -> Run { Run { setup, seconds: 0, figures: [Figures()], locks: [] } }
 
 pub fn Run.add_second(edit self, figures: Figures, locked: [District]) {
   claim @seconds == old @seconds + 1
   claim if Step.of(@seconds) is some(step) { @at(step)?.figures == figures }
+  claim every place: District {
+    @locked_at(place)
+      == ((old self).locked_at(place) else (if locked.has(place) { some(@seconds) } else { none }))
+  }
 
   now = @seconds + 1
   fresh = locked.filter(place => @locked_at(place) is none)

@@ -11,7 +11,7 @@ import ./rules/grid { JunctionId }
 import ./rules/junction { Kind }
 import ./rules/rush_hour
 import ./rules/trips { Traffic }
-import ./run { Run, Setup, first_step }
+import ./run { Run, Setup, Step, first_step, keeps_past }
 import ./scene/paths { parking_steps }
 
 const seed = 1
@@ -54,6 +54,12 @@ pub type World {
   pub readonly parking: List<List<Car>> = [],
   pub readonly progress: F64 = 0.0,
 }
+  // The run's record keeps the city's time, and has the figures that the city has at each step.
+  claim @run.seconds == @city.ticks / 6
+  claim every step: Step {
+    if @city.ticks == step * 6 { @run.at(step)?.figures == @city.figures }
+  }
+  claim every method except [obey] { keeps_past(old @run, @run) }
   // Only an order can swap the city for a new one, or an earlier one, and so lose its cars.
   claim every method except [obey] {
     @city.ticks > old @city.ticks or identical(@city.streets, old @city.streets)
@@ -73,7 +79,7 @@ pub fn World.obey(edit self, order: Order) -> ignorable Run? {
   claim if order is :start_over | :run_again(_) {
     result == old @run
   } else {
-    result is none and identical(@city.streets, old @city.streets)
+    result is none and identical(@city.streets, old @city.streets) and keeps_past(old @run, @run)
   }
 
   match order {
@@ -125,12 +131,14 @@ fn World.tick(edit self) {
   @ride = @ride?.continued(@city.streets)
   @parking.insert(0, @city.just_parked)
   @parking.truncate(parking_steps)
-  if @city.ticks % ticks_per_second == 0 { @take_census(traffic) }
+  if @city.ticks % ticks_per_second == 0 {
+    @run.add_second(@city.figures, @city.gridlock.locked_districts())
+    @take_census(traffic)
+  }
 }
 
 fn World.take_census(edit self, traffic: Traffic) {
   @census = Census.of(@city)
-  @run.add_second(@city.figures, @census.locked)
   @history.push(Sample { traffic, speeds: Kind.all.map(kind => @census.at_kind(kind).speed()) })
   if @history.size > most_samples { _ = @history.remove(0) }
 }

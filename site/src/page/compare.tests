@@ -1,4 +1,3 @@
-import json
 import test_tabs { BrowserTab, css, role, wait }
 import ../made_up { crowded_logbook, logbook_of, steady_run }
 import ../painting { Painting }

@@ -136,6 +136,8 @@ pub fn City.step(edit self, traffic: Traffic) {
   @streets.roll()
   @just_parked = park_arrivals(edit @streets)
   for id in 0..grid.junction_count {
+    invariant @streets.started == old @streets.started
+    invariant @streets.parked == old @streets.parked + @just_parked.size
     invariant every Junction.step(junction, _, done) returned _ {
       done < id and @junctions[done] == junction
     }
@@ -151,7 +153,10 @@ pub fn City.step(edit self, traffic: Traffic) {
     @junctions[id].step(edit @streets, id)
   }
 
+  spec crossed = @streets
+  prove last Junction.step(_, left, _) returned _ and identical(left, crossed)
   turnout = trips.start(edit @streets, @gridlock, trips.wanted_at(@ticks, traffic))
+  prove only_adds_cars(crossed, @streets)
   @figures.count_tick(turnout, @just_parked.size)
   @ticks += 1
   if @ticks % ticks_between_searches == 0 { @gridlock = gridlock.find(@streets) }
@@ -176,6 +181,8 @@ spec fn has_not_crossed(before: Streets, after: Streets, from: LaneId) -> Bool {
 
 fn park_arrivals(edit streets: Streets) -> List<Car> {
   claim keeps_rings(old streets, streets)
+  claim streets.started == old streets.started
+    and streets.parked == old streets.parked + result.size
   claim every id: LaneId {
     was = (old streets).lanes[id]
     has_arrived = was.has_car_waiting() and (old streets).lane_after(id) is none

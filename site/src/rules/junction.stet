@@ -63,6 +63,7 @@ pub spec fn is_closed_for(junction: Junction, ticks: Int) -> Bool {
 
 pub fn Junction.step(edit self, edit streets: Streets, id: JunctionId) {
   claim keeps_rings(old streets, streets)
+  claim streets.started == old streets.started and streets.parked == old streets.parked
   claim @kind() == (old self).kind()
   claim if old self is :timed(before) and self is :timed(after) { keeps_cycle(before, after) }
   claim if old self is :sensing(before) and self is :sensing(after) {

@@ -45,6 +45,7 @@ pub data Turnout { wanted: Size = 0, put_off: Size = 0, shut_in: Size = 0, set_o
 pub fn start(edit streets: Streets, news: Gridlock, wanted: [Trip]) -> Turnout {
   claim keeps_rings(old streets, streets) and only_adds_cars(old streets, streets)
   claim result.wanted == wanted.size and streets.started == old streets.started + result.set_out
+  claim streets.parked == old streets.parked
 
   locked = news.locked_districts()
   var put_off = 0, shut_in = 0, set_out = 0
