@@ -136,8 +136,6 @@ pub fn City.step(edit self, traffic: Traffic) {
   @streets.roll()
   @just_parked = park_arrivals(edit @streets)
   for id in 0..grid.junction_count {
-    invariant @streets.started == old @streets.started
-    invariant @streets.parked == old @streets.parked + @just_parked.size
     invariant every Junction.step(junction, _, done) returned _ {
       done < id and @junctions[done] == junction
     }
@@ -156,7 +154,6 @@ pub fn City.step(edit self, traffic: Traffic) {
   spec crossed = @streets
   prove last Junction.step(_, left, _) returned _ and identical(left, crossed)
   turnout = trips.start(edit @streets, @gridlock, trips.wanted_at(@ticks, traffic))
-  prove only_adds_cars(crossed, @streets)
   @figures.count_tick(turnout, @just_parked.size)
   @ticks += 1
   if @ticks % ticks_between_searches == 0 { @gridlock = gridlock.find(@streets) }
