@@ -11,6 +11,12 @@ test "the labels of twelve locked districts are on the map, and clear of each ot
   expect becomes_true(2m, () => tab.count(css(".district.locked")) == 12)
   tab.click("Pause")
 
+  // The last ring's toast mustn't lie over the comparison.
+  expect tab.is_visible(css(".toast"))
+  tab.click("Compare runs")
+  expect not tab.is_visible(css(".toast"))
+  tab.click("Close")
+
   for (width, height) in [
     (1366, 800), (390, 844), (1130, 800), (910, 800), (1366, 620), (1366, 480),
   ] {

@@ -52,7 +52,7 @@ pub view Dials() {
       </div>
       <button
         class.primary={not readings.census.locked.is_empty()}
-        data-tip="Begin again, with the junctions as you've painted them."
+        data-tip="Begin again, with the junctions as you've painted them. A run that reached 0:50 is kept."
         on.click={controls.send(:start_over)}
       >
         "Start over"
