@@ -14,7 +14,7 @@ If you leave it alone, the timed lights lock up within about two minutes. The ro
 - **Use the keyboard** in place of a pointer. Tab to the map, where the arrows move the brush and the close-up, Enter paints, + and − zoom, and Shift with an arrow pans.
 - **Ride along** with one car, and see its route.
 - **Set the traffic** yourself, pause (P), or change the pace.
-- **Start over,** with the junctions as you've painted them. That begins a new run, with new cars, and is the only way to be rid of a ring.
+- **Start over,** with the junctions as you've painted them. That begins a new run, with new cars, which is the only way to be rid of a ring.
 - **Compare runs** side by side, on the same drivers and at the same time on the clock.
 
 ## How it works
@@ -51,6 +51,7 @@ A run says "changed at 2:15" if that's when its paint or its traffic setting was
 - **One full lane makes a block full,** for the cars that need that lane. So other cars can still drive along a block that's outlined in red.
 - **Drivers hear the traffic news,** and that decides how much locks solid. A district is only called "locked" if a ring passes through it, however much of it is stuck.
 - **A car doesn't give way as it leaves a driveway.** It only needs room in its own lane, so now and then one is drawn through another as it fades in.
+- **The comparison hides the toasts about rings** while it's open, since they would cover its figures.
 - **Paint belongs to its tab,** as kept runs do, and has no Undo. Closing the tab loses both, and one touch of the City brush replaces all the paint.
 
 ## The rules
@@ -64,10 +65,19 @@ These are **proved** of the simulation, in site/src/rules.
 - **A sensing light picks the phase with the greatest queue difference,** counting each lane that the phase turns green once, and no other. A lane that's empty or blocked adds nothing. The light chooses when it's built, at every 11th tick of a green, and from the second tick on whenever its own phase's difference is 0. It changes at no other time. (sensing.stet)
 - **A driver gives way at a roundabout.** The circle has twelve places, and a car only enters if none is at its entrance, just past it or in the four places before it. Once it's open, no waiting car is left behind that still has such a gap, and room ahead. (right_of_way.stet, junction.stet)
 - **No car enters a full block.** No lane ever has more than ten cars, no two cars share a spot in a lane, and no car stands inside a junction. (lane.stet)
-- **No car disappears, or jumps.** The cars that have set out always equal those in the lanes plus those that have parked. A car leaves a lane only for the next one on its route, which is in the block that its turn leads to, or to park at the route's end. Of the viewer's orders, only "Start over" touches the cars, and a world never starts over by itself. (streets.stet, trips.stet, ../world.stet)
+- **No car disappears, or jumps.** The cars that have set out always equal those in the lanes plus those that have parked. A car leaves a lane only for the next one on its route, which is in the block that its turn leads to, or to park at the route's end. Of the viewer's orders, only "Start over" and "Run again" touch the cars, and a world never starts over by itself. (streets.stet, trips.stet, ../world.stet)
 - **Every ring is a real circle of blocked cars.** Each of its lanes has ten cars, and the front one needs the next lane of the ring. Nothing that cars or lights do can ever clear it. (gridlock.stet, city.stet, streets.stet)
 - **Every ring is found,** within six ticks of closing, and stays found for the rest of the run. At first, its cars may still be rolling up to their last spots. (gridlock.stet, city.stet)
 - **Those rules hold in each tick of the city.** A tick rolls the cars once, parks those that have arrived, steps each junction once with its own lanes, and after that only adds cars. The compiler checks that nothing on the page has a car cross in any other way. (city.stet, ../app.stet)
+
+These are **proved** of runs and their figures.
+
+- **Every run has the same drivers.** The trips that a tick tries, and counts as wanted, are worked out from the tick and its traffic level alone. (rules/city.stet)
+- **Every trip is accounted for.** After each tick, the trips wanted equal the two counts of drivers who stayed home, plus the cars in the lanes, plus the cars that have parked. Which of the two counts a driver goes in is only tested. (rules/figures.stet, rules/city.stet)
+- **The time per trip** has a tick for each tick that each car has been out, is divided by the cars that have set out, and is rounded to the nearest tenth of a second. (the same files)
+- **A run records the figures that its city has** at each step of ten seconds, and its clock keeps the city's time. Nothing later changes those figures, the districts that were locked by then, or the layout and traffic that it began with. (world.stet, run.stet)
+- **A run is kept just if it reached 0:50,** exactly as it's handed over, and pushes out the oldest only when there are five. "Forget" drops one run and no other. A number never comes to stand for a different run. That the page hands a run over, and that it outlasts a reload, are only tested. (logbook.stet)
+- **The latest step that all the runs have reached, and that any has,** are found rightly, up to 60:00. (comparison.stet)
 
 The proofs stop where the drawing begins. They show that a junction's lights are packed for the GPU without loss, and that a scene only asks for the outlines of real rings. They don't say what's drawn, or that any car's wait ever ends.
 
@@ -81,6 +91,9 @@ These are **only tested.**
 - The middles of cars in a junction stay a car's width apart, even when it's repainted. That leaves out cars that are fading in or out at a driveway, which can overlap others on the screen.
 - The picture and the page show the simulation. Each car is sent to the GPU once. Tests with a GPU look for cars, lights, roofs, islands, the brush and a ride's route, and read the page's figures and its chart.
 - The keys paint and watch the same junctions as a mouse. Paint outlasts a reload, and both paint and cars outlast a lost GPU.
+- "Run again" brings back a run's layout and traffic, and repeats its figures at any pace.
+- A district's time is that of its first ring, and all that tie for first are named. Nobody is put off by the news before the first ring. A run's first change is noted, and only a real one.
+- The right figures are highlighted. The comparison's table, pictures and chart are read back, and it works by keyboard. No text in it covers other text on a laptop or a phone, and nor do the labels of twelve locked districts.
 
 These are **checked at run time,** and would panic: that a planned route stays inside the city, and the few dozen indexes and sums that the compiler hasn't proved safe. The rules above are about ticks that finish.
 
@@ -91,6 +104,6 @@ It has only been run on Chromium's software GPU, so its frame rate on a real one
 
 ## The code
 
-It's all in site/src. rules/ has the traffic, which is kept in whole numbers, and city.stet is the place to start. right_of_way.stet and the `spec fn`s say the rules again in their own terms, so that they can judge the code. Don't merge them with it. scene/ has the shaders, and page/ has the controls. world.stet turns the page's seconds and orders into the city's ticks. painting.stet is the one saved type, so run `stet accept` if it changes.
+It's all in site/src. rules/ has the traffic, which is kept in whole numbers, and city.stet is the place to start. right_of_way.stet and the `spec fn`s say the rules again in their own terms, so that they can judge the code. Don't merge them with it. scene/ has the shaders, and page/ has the controls. world.stet turns the page's seconds and orders into the city's ticks. run.stet records a run, logbook.stet keeps the latest five, and comparison.stet sets them side by side. A Painting and a Logbook are saved, so run `stet accept` if they or their parts change. A kept run stays comparable only while the simulation and its seeds stay the same.
 
-The page uses Stet's look, icons, tooltips, toasts, shortcuts, gestures and zoom buttons. It leaves out extra/zoomable's frame, which enlarges a finished picture and takes every drag, because this map is drawn afresh at each scale and a drag has to paint.
+The page uses Stet's look, icons, dialog, data table, tooltips, toasts, shortcuts, gestures and zoom buttons. It leaves out extra/zoomable's frame, which enlarges a finished picture and takes every drag, because this map is drawn afresh at each scale and a drag has to paint. Stet has no part for charts here, so both are drawn by hand.
