@@ -9,6 +9,7 @@ If you leave it alone, the timed lights lock up within about two minutes. The ro
 ## What you can do
 
 - **Paint** timed lights (T), sensing lights (S) or roundabouts (R), on one junction or on the whole city. The roofs take their junction's color. The paint outlasts a reload, though the cars don't, and a new tab begins afresh.
+- **Undo** a slip of the brush, with the button or Ctrl+Z (Cmd+Z on a Mac).
 - **Zoom** with the wheel or a pinch, until you can see single cars. Drag with Move (M), the right button or two fingers.
 - **Point at a junction** to watch it in the close-up, with the score of each of its phases.
 - **Use the keyboard** in place of a pointer. Tab to the map, where the arrows move the brush and the close-up, Enter paints, + and − zoom, and Shift with an arrow pans.
@@ -24,6 +25,21 @@ Each side of a block has three lanes, for left, straight and right, and each hol
 A timed light goes through four phases in a fixed cycle. At a roundabout, drivers wait for a gap in the circle. A sensing light gives each phase a *queue difference*. For each lane that the phase would serve, that counts the cars in it, less the cars in the lane that its front car needs next, but never less than 0. If the front car will park there, nothing is taken off.
 
 Drivers never change their routes. But they hear the traffic news before they leave, and put off a trip into a stuck queue, unless that's in their own district and it has a ring. Without this, the first ring would swallow the whole city.
+
+## Undo
+
+**A stroke** is all that's painted from one press of the mouse or a finger until it lifts, or by one press of Enter, however long that's held. An Enter during a drag is part of the drag. A stroke that changes no junction doesn't count.
+
+Undo takes back the latest stroke, and so on through the latest twenty, at any pace and however old they are. It also ends a drag, which then neither paints nor moves the map. With nothing to take back, it does nothing. There's no Redo. "Start over", "Run again" and a reload leave nothing to undo, and the paint that outlasts a reload is as Undo left it.
+
+**Each junction comes back as it was when the stroke reached it:** the same kind, and for a light the same phase, just as far through it. Other junctions, the cars, the clock, the traffic setting and the kept runs are left alone. So a slip that's made and undone in one pause has no effect on the figures, though it still counts for "changed at".
+
+**It carries on at once, unless that would send cars into each other.** If the city has played on, the slip may have let cars in, and the rules that keep them apart come first.
+
+- A light stays red until any cars that are going round a roundabout there have left, and until three ticks have passed since another phase had green there. Its cycle goes on meanwhile.
+- A roundabout stays closed until the cars inside have left. If the stroke is ten ticks old or less, those are its own cars, so it just has drivers give way to them.
+
+Neither wait is over ten ticks, which is under two seconds on the clock.
 
 ## Comparing runs
 
@@ -52,7 +68,8 @@ A run says "changed at 2:15" if that's when its paint or its traffic setting was
 - **Drivers hear the traffic news,** and that decides how much locks solid. A district is only called "locked" if a ring passes through it, however much of it is stuck.
 - **A car doesn't give way as it leaves a driveway.** It only needs room in its own lane, so now and then one is drawn through another as it fades in.
 - **The comparison hides the toasts about rings** while it's open, since they would cover its figures.
-- **Paint belongs to its tab,** as kept runs do, and has no Undo. Closing the tab loses both, and one touch of the City brush replaces all the paint.
+- **Paint belongs to its tab,** as kept runs do. Closing the tab loses both.
+- **Undo doesn't turn back time.** A queue or a ring that formed while the slip was there stays.
 
 ## The rules
 
