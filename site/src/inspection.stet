@@ -25,7 +25,7 @@ pub fn Inspection.of(city: City, id: JunctionId) -> Inspection {
 
 fn scores_at(city: City, id: JunctionId) -> List<Score> {
   signal = city.junctions[id].signal() else return []
-  current: Showing = if signal.green_for() < 0 { :coming } else { :green }
+  current: Showing = if signal.has_green() { :green } else { :coming }
   Phase.all.map(phase => Score {
     phase,
     difference: sensing.queue_difference(city.streets, id, phase),

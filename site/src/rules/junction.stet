@@ -56,7 +56,7 @@ pub fn Junction.signal(self) -> Signal? {
 // Whether it will let no car in for this many ticks. `step` is held to that.
 pub spec fn is_closed_for(junction: Junction, ticks: Int) -> Bool {
   match junction {
-    :timed(signal) | :sensing(signal) => signal.green_for() + ticks < 0
+    :timed(signal) | :sensing(signal) => signal.green_for() + ticks < 0 or signal.held > ticks
     :roundabout(circle) => every place in circle.places { place > ticks }
   }
 }
@@ -112,7 +112,7 @@ fn pass_on_green(edit streets: Streets, id: JunctionId, signal: Signal) {
   claim keeps_rings(old streets, streets)
   claim obeys_lights(old streets, streets, id, signal)
 
-  if signal.green_for() < 0 { return }
+  if not signal.has_green() { return }
   greens = signal.phase.movements()
   for done, movement in greens {
     invariant keeps_cars_elsewhere(old streets, streets, id)

@@ -6,8 +6,9 @@ const here = grid.junction_at(5, 5)
 fn through(heading: Heading, turn: Turn) -> Route { route_from(here, heading, [turn, :right]) }
 
 // Queues a car on each route, and returns the tick at which each one gets through.
-fn crossing_ticks(kind: Kind, routes: [Route]) -> List<Int> {
+fn crossing_ticks(kind: Kind, routes: [Route], held: u8 = 0) -> List<Int> {
   var streets = Streets(), junction = Junction(kind, :north_south)
+  if edit junction is :timed(signal) | :sensing(signal) { signal.hold(held) }
   for route in routes { queue_up(edit streets, route, 1) }
 
   var ticks = List.filled(routes.size, 0)
@@ -33,6 +34,11 @@ test "a lone car sits out a timed light's cycle, but hardly waits at the others"
 test "a green lets a car through every other tick" {
   route = through(:north, :straight)
   expect crossing_ticks(:timed, [route, route, route]) == [3, 5, 7]
+}
+
+test "a light that's held lets the first car through at the tick after the hold" {
+  kind = each(Kind.timed, Kind.sensing)
+  expect crossing_ticks(kind, [through(:north, :straight)], held: 7) == [8]
 }
 
 test "a car gives way to one on the circle, until that has passed or turned off" {

@@ -54,7 +54,13 @@ pub type Light = red | amber | green
 type Age = Int where it > -256
 
 // `age` is the number of ticks since the phase `before` ended. A new signal has no such phase.
-pub type Signal { pub readonly phase: Phase, before: Phase? = none, age: Age = 0 }
+// `held` counts down at each tick, and nothing is green until it's 0.
+pub type Signal {
+  pub readonly phase: Phase,
+  before: Phase? = none,
+  age: Age = 0,
+  pub readonly held: u8 = 0,
+}
 
 pub fn Signal.new(phase: Phase) -> Signal {
   claim result.green_for() == -3
@@ -68,9 +74,9 @@ pub fn Signal.closed(phase: Phase, ticks: u8) -> Signal {
 }
 
 pub fn Signal.light(self, movement: Movement) -> Light {
-  claim (result == :green) == (@green_for() >= 0 and @phase.serves(movement))
+  claim (result == :green) == (@green_for() >= 0 and @held == 0 and @phase.serves(movement))
 
-  if @age >= clearance and @phase.serves(movement) { return :green }
+  if @has_green() and @phase.serves(movement) { return :green }
   if @age < amber_ticks and @before is some(phase) and phase.serves(movement) { return :amber }
   :red
 }
@@ -89,14 +95,24 @@ pub proof fn greens_never_cross(signal: Signal, a: Movement, b: Movement) {
 // How many ticks of green the phase has had. It's negative while the junction is emptying.
 pub fn Signal.green_for(self) -> Int { @age - clearance }
 
-pub fn Signal.tick(edit self) { @age += 1 }
+pub fn Signal.has_green(self) -> Bool { @green_for() >= 0 and @held == 0 }
+
+// Gives no green for this many more ticks. The phases go on meanwhile.
+pub fn Signal.hold(edit self, ticks: u8) {
+  @held = if ticks == 0 { 0 } else { ticks + 1 }
+}
+
+pub fn Signal.tick(edit self) {
+  @age += 1
+  if @held > 0 { @held -= 1 }
+}
 
 // Asking for the phase that's already showing just lets it go on.
 pub fn Signal.switch_to(edit self, phase: Phase) {
   claim @phase == phase
   claim if phase != old @phase { @green_for() == -3 }
 
-  if phase != @phase { self = Signal { phase, before: @phase } }
+  if phase != @phase { self = Signal { phase, before: @phase, held: @held } }
 }
 
 // One tick of a timed light, which takes no notice of the cars.

@@ -26,3 +26,16 @@ test "asking for the same phase doesn't interrupt its green" {
   signal.switch_to(:east_west)
   expect signal.light(Movement { heading: :west, turn: :straight }) == :green
 }
+
+test "a light that's held gives no green, even in its next phase, but keeps its place in the cycle" {
+  var signal = Signal(:north_south), letters = ""
+  for _ in 0..14 { signal.cycle() }
+  signal.hold(8)
+  for _ in 0..15 {
+    letters.add(signal.light(Movement { heading: :north, turn: :right }).name.first_bytes(1))
+    letters.add(signal.light(Movement { heading: :north, turn: :left }).name.first_bytes(1) + " ")
+    signal.cycle()
+  }
+
+  expect letters == "rr rr rr ar ar rr rr rr rr rg rg rg ra ra rr "
+}
