@@ -12,6 +12,8 @@ pub table Passage | steps: Int {
   round_right     | 5
 }
 
+pub fn Passage.is_round(self) -> Bool { self is :round_left | :round_straight | :round_right }
+
 pub type Route = List<LaneId> where it.size >= 1
 
 pub spec fn joins_up(route: [LaneId]) -> Bool {

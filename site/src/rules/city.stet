@@ -4,15 +4,22 @@ import ./car { Car, Passage, is_same_car }
 import ./figures { Figures }
 import ./grid { JunctionId, LaneId }
 import ./gridlock { Gridlock }
-import ./junction { Junction, Kind, is_closed_for }
+import ./junction { Junction, Kind, is_closed_for, ticks_to_empty }
 import ./lane { entry_spot }
+import ./movement
 import ./sensing
-import ./signal { Phase, cycle_ticks }
+import ./signal { Phase, clearance, cycle_ticks }
 import ./streets { Streets, is_ring, keeps_rings, only_adds_cars }
 import ./trips { Traffic }
 
 // A ring never clears, so those that were found a few ticks ago are still real.
 const ticks_between_searches = 6
+
+// A junction's latest green, and the city's `ticks` once that tick was over.
+data Green { phase: Phase, at: Size }
+
+// A junction as it was when it was painted over, and the city's `ticks` then.
+pub type Replaced { pub readonly junction: Junction, pub readonly at: Size }
 
 pub type City {
   pub readonly streets: Streets,
@@ -21,8 +28,9 @@ pub type City {
   pub readonly just_parked: List<Car> = [],
   pub readonly figures: Figures = Figures(),
   pub readonly ticks: Size = 0,
+  last_greens: List<Green?> = List.filled(grid.junction_count, none),
   rng: Rng,
-} where junctions.size == grid.junction_count
+} where junctions.size == grid.junction_count and last_greens.size == grid.junction_count
   claim every ring in @gridlock.rings { is_ring(@streets, ring) }
   // The figures count the cars that are really there.
   claim @figures.out == @streets.lanes.sum(lane => lane.cars.size)
@@ -33,8 +41,9 @@ pub type City {
       and @figures == old @figures
       and @ticks == old @ticks
   }
-  // Between ticks, a junction only changes by being replaced with one that begins well.
-  claim every method except [step] {
+  // Between ticks, a junction only changes by being replaced with one that begins well, or by being
+  // brought back, which has its own claims.
+  claim every method except [step, restore] {
     every id: JunctionId {
       @junctions[id] == (old @junctions)[id]
         or (waits_until_empty(@junctions[id]) and has_best_phase(@junctions[id], @streets, id))
@@ -69,8 +78,8 @@ fn build(kind: Kind, edit rng: Rng) -> Junction {
   built
 }
 
-// Rebuilds a junction, unless it's of that kind already.
-pub fn City.paint(edit self, id: JunctionId, kind: Kind) {
+// Rebuilds a junction, unless it's of that kind already, and returns the one that was there.
+pub fn City.paint(edit self, id: JunctionId, kind: Kind) -> ignorable Replaced? {
   claim @junctions[id].kind() == kind and identical(@streets, old @streets)
   claim every other: JunctionId {
     is_rebuilt = other == id and (old @junctions)[id].kind() != kind
@@ -85,10 +94,57 @@ pub fn City.paint(edit self, id: JunctionId, kind: Kind) {
     }
   }
 
-  if @junctions[id].kind() == kind { return }
+  if @junctions[id].kind() == kind { return none }
   drawn = Phase.all[@rng.below(Phase.all.size)]
   first_phase = if kind == :sensing { sensing.best_phase(@streets, id, drawn) } else { drawn }
-  @junctions[id] = Junction.rebuilt(kind, first_phase)
+  Replaced {
+    junction: replace(edit @junctions[id], Junction.rebuilt(kind, first_phase)),
+    at: @ticks,
+  }
+}
+
+// Brings back a junction that was painted over. It carries on at once, unless those that stood here
+// meanwhile have let in cars that it would send its own into.
+pub fn City.restore(edit self, id: JunctionId, replaced: Replaced) {
+  ticks_away = @ticks - replaced.at
+  var junction = replaced.junction
+  match edit junction {
+    :timed(signal) | :sensing(signal) => if ticks_away > 0 {
+      // The pause between two phases is enough for the cars that a light let in, but no others.
+      circling = @cars_inside(id).filter(car => car.came_by.is_round())
+      signal.hold(max(ticks_to_leave(circling), @pause_before(id, signal.phase)))
+    }
+    :roundabout(circle) => if ticks_away > ticks_to_empty {
+      circle.hold(ticks_to_leave(@cars_inside(id)))
+    } else {
+      // The paint never opened, so the only cars inside are the circle's own, which have gone on.
+      for _ in 0..ticks_away { circle.turn() }
+    }
+  }
+
+  @junctions[id] = junction
+}
+
+// A car that's crossing a junction is already in its next lane, behind that lane's last spot.
+fn City.cars_inside(self, id: JunctionId) -> List<Car> {
+  var found = List<Car>()
+  for way in movement.all {
+    ahead = grid.neighbor(id, way.heading) else continue
+    cars = @streets.lanes[grid.lane_for(ahead, way)].cars
+    found.append(cars.filter(car => car.spot >= lane.capacity and car.came_by != :driveway))
+  }
+
+  found
+}
+
+fn ticks_to_leave(cars: [Car]) -> u8 {
+  u8(cars.map(car => car.spot - lane.capacity + 1).max() else 0)
+}
+
+// How many more ticks of no green a junction needs, before it may give one to this phase.
+fn City.pause_before(self, id: JunctionId, phase: Phase) -> u8 {
+  last = @last_greens[id] else return 0
+  if last.phase == phase { 0 } else { u8(max(last.at + clearance - @ticks, 0)) }
 }
 
 pub fn City.step(edit self, traffic: Traffic) {
@@ -156,7 +212,16 @@ pub fn City.step(edit self, traffic: Traffic) {
   turnout = trips.start(edit @streets, @gridlock, trips.wanted_at(@ticks, traffic))
   @figures.count_tick(turnout, @just_parked.size)
   @ticks += 1
+  note_greens(edit @last_greens, @junctions, @ticks)
   if @ticks % ticks_between_searches == 0 { @gridlock = gridlock.find(@streets) }
+}
+
+fn note_greens(edit last_greens: [Green?], junctions: [Junction], now: Size) {
+  for id, junction in junctions {
+    if junction.signal() is some(signal) and signal.has_green() {
+      last_greens[id] = Green { phase: signal.phase, at: now }
+    }
+  }
 }
 
 spec fn stops_at_light(

@@ -69,6 +69,108 @@ test "the circle that drivers give way to has just the cars that are going round
   expect circles_by_cars(city.streets).any(places => places.count(ticks => ticks > 0) >= 3)
 }
 
+// Paints the whole city, runs it, and then brings back each junction that was replaced.
+fn slip(edit city: City, kind: Kind, meanwhile: fn(edit City)) {
+  var before = List<Replaced?>()
+  for id in 0..grid.junction_count { before.push(city.paint(id, kind)) }
+  meanwhile(edit city)
+  for id, replaced in before { city.restore(id, replaced else continue) }
+}
+
+test "junctions that come back before the next tick are exactly as they were" {
+  var city = mixed_city()
+  run(edit city, 100, 40)
+  before = copy city
+  slip(edit city, each(Kind.all), (edit _) => {})
+  expect city.junctions == before.junctions and city.streets == before.streets
+}
+
+test "a light comes back just as far through its phase, and waits only for what's in its way" {
+  set_time_limit(120s)
+  var city = City(1, _ => :timed)
+  run(edit city, 100, 40)
+  before = copy city.junctions
+  kind = each(Kind.sensing, Kind.roundabout)
+  var recent = List<List<Junction>>()
+  slip(edit city, kind, (edit painted) => {
+    for _ in 0..30 {
+      painted.step(100)
+      recent.insert(0, painted.junctions)
+    }
+  })
+
+  // This goes by the cars' routes and by the lights that were seen, which `restore` doesn't.
+  var waits = List.filled(grid.junction_count, 0)
+  for car in city.streets.lanes.flat_map(lane => lane.cars) {
+    if kind != :roundabout or car.leg == 0 or car.spot < 10 { continue }
+    edit wait = waits[grid.junction_of(car.route[car.leg - 1])]
+    wait = max(wait, car.spot - 9)
+  }
+
+  for ago, junctions in recent[..3] {
+    for id, junction in junctions {
+      seen = junction.signal() else continue
+      if seen.green_for() >= 0 and seen.phase != before[id].signal()?.phase {
+        waits[id] = max(waits[id], 3 - ago)
+      }
+    }
+  }
+
+  expect waits.has(0) and waits.has(if kind == :sensing { 3 } else { 10 })
+  var untouched = before.filter_map(junction => junction.signal())
+  for tick in 1..=12 {
+    city.step(100)
+    for id, junction in city.junctions {
+      untouched[id].cycle()
+      expect junction is :timed(signal)
+        and (signal.phase, signal.green_for()) == (untouched[id].phase, untouched[id].green_for())
+        and signal.has_green() == (untouched[id].has_green() and tick > waits[id])
+    }
+  }
+}
+
+test "a roundabout that comes back before the paint has opened knows just where its cars are" {
+  set_time_limit(120s)
+  var city = City(1, _ => :roundabout)
+  run(edit city, 150, 40)
+  for ticks in 0..=10 {
+    slip(edit city, :timed, (edit painted) => run(edit painted, 150, ticks))
+    for id, places in circles_by_cars(city.streets) {
+      expect city.junctions[id] is :roundabout(circle) and circle.places == places
+    }
+
+    run(edit city, 150, 5)
+  }
+}
+
+test "a roundabout that comes back later is closed just while there are cars inside" {
+  set_time_limit(120s)
+  var city = City(1, _ => :roundabout)
+  run(edit city, 100, 40)
+  ticks = each(11, 30)
+  slip(edit city, :sensing, (edit painted) => run(edit painted, 100, ticks))
+
+  var waits = List.filled(grid.junction_count, 0)
+  for car in city.streets.lanes.flat_map(lane => lane.cars) {
+    if car.leg == 0 or car.spot < 10 { continue }
+    edit wait = waits[grid.junction_of(car.route[car.leg - 1])]
+    wait = max(wait, car.spot - 9)
+  }
+
+  expect waits.has(0) and waits.has(5)
+  for id, wait in waits {
+    :roundabout(circle) = city.junctions[id] else panic("it should be a roundabout")
+    var turning = copy circle, closed_ticks = 0
+    turning.turn()
+    while not turning.has_gap(:north) {
+      turning.turn()
+      closed_ticks += 1
+    }
+
+    expect closed_ticks == wait
+  }
+}
+
 // A slow model of the search: the lanes that this one waits for, until it meets one again.
 fn circular_wait(streets: Streets, start: LaneId) -> List<LaneId>? {
   var waits = List<LaneId>(), at = start

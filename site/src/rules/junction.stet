@@ -11,7 +11,7 @@ import ./signal { Phase, Signal, keeps_cycle }
 import ./streets { Streets, keeps_rings }
 
 // A car takes the first step of its passage as it enters, and then one at each tick.
-const ticks_to_empty = u8(Passage.round_left.steps - 1)
+pub const ticks_to_empty = u8(Passage.round_left.steps - 1)
 
 pub type Kind = timed | sensing | roundabout
 pub type Junction = timed(Signal) | sensing(Signal) | roundabout(Circle)

@@ -38,6 +38,11 @@ pub fn Circle.new() -> Circle { Circle {} }
 // A new circle that has no gap for this many ticks, since it takes every place to have a car.
 pub fn Circle.closed(ticks: u8) -> Circle { Circle { places: [ticks + 1; place_count] } }
 
+// Forgets its cars, and has no gap for this many ticks.
+pub fn Circle.hold(edit self, ticks: u8) {
+  @places = [if ticks == 0 { 0 } else { ticks + 1 }; place_count]
+}
+
 // Moves each car on by one place.
 pub fn Circle.turn(edit self) {
   claim every place: Place {

@@ -1,7 +1,9 @@
-import ../rules/city { City }
+import random
+import ../rules/city { City, Replaced }
 import ../rules/fixtures { route_from }
 import ../rules/junction { Kind }
 import ../rules/movement { Heading }
+import ../rules/signal { Phase }
 
 const here = grid.junction_at(2, 1)
 
@@ -82,4 +84,32 @@ test "cars keep as far apart when their junction is repainted under them" {
 
   closest = closest_pass(edit city, 20)
   expect 0.44 < closest < 2
+}
+
+test "cars keep as far apart, and phases three ticks, however junctions are painted and brought back" {
+  set_time_limit(240s)
+  var rng = random.new(each(1, 2)), city = City(1, id => Kind.all[id % 3])
+  var coats = List.filled(grid.junction_count, List<Replaced>())
+  var greens: List<(Phase, Int)?> = List.filled(grid.junction_count, none)
+  for tick in 0..200 {
+    // Several of these can fall between two ticks, as they do in a pause.
+    for id in 0..grid.junction_count {
+      if rng.below(12) > 0 { continue }
+      for _ in 0..rng.between(1, 3) {
+        if rng.below(2) == 0 {
+          coats[id].push(city.paint(id, Kind.all[rng.below(3)]) else continue)
+        } else {
+          city.restore(id, coats[id].pop() else continue)
+        }
+      }
+    }
+
+    expect closest_pass(edit city, 1) > 0.44
+    for id, junction in city.junctions {
+      signal = junction.signal() else continue
+      if not signal.has_green() { continue }
+      if greens[id] is some((phase, at)) { expect phase == signal.phase or tick - at > 3 }
+      greens[id] = (signal.phase, tick)
+    }
+  }
 }
