@@ -13,6 +13,7 @@ import ./rules/rush_hour
 import ./rules/trips { Traffic }
 import ./run { Run, Setup, Step, first_step, keeps_past }
 import ./scene/paths { parking_steps }
+import ./strokes { Strokes }
 
 const seed = 1
 
@@ -32,9 +33,11 @@ const seconds_to_dry = 0.8
 // Fresh paint shines for a moment. Its `wetness` falls from 1 to 0.
 pub data Splash { patch: Patch, kind: Kind, wetness: F64 = 1.0 }
 
-// Something that the viewer wants done.
+// Something that the viewer wants done. A stroke is all the paint until the next one begins.
 pub type Order =
+  | begin_stroke
   | paint(Patch, Kind)
+  | undo
   | hold_traffic(Traffic?)
   | start_over
   | run_again(Setup)
@@ -50,6 +53,7 @@ pub type World {
   pub readonly census: Census = Census.empty(),
   pub readonly history: List<Sample> = [],
   pub readonly ride: Ride? = none,
+  pub readonly strokes: Strokes = Strokes(),
   pub readonly splashes: List<Splash> = [],
   pub readonly parking: List<List<Car>> = [],
   pub readonly progress: F64 = 0.0,
@@ -83,7 +87,9 @@ pub fn World.obey(edit self, order: Order) -> ignorable Run? {
   }
 
   match order {
+    :begin_stroke => @strokes.begin()
     :paint(patch, kind) => @paint(patch, kind)
+    :undo => @undo()
     :hold_traffic(level) => @hold_traffic(level)
     :start_over => return replace(edit self, warmed_up(@setup_now())).run
     :run_again(setup) => return replace(edit self, warmed_up(setup)).run
@@ -101,9 +107,15 @@ fn World.setup_now(self) -> Setup {
 fn World.paint(edit self, patch: Patch, kind: Kind) {
   changed = patch.junctions().filter(id => @city.junctions[id].kind() != kind)
   if changed.is_empty() { return }
-  for id in changed { @city.paint(id, kind) }
+  for id in changed { @strokes.paint(edit @city, id, kind) }
   @splashes.push(Splash { patch, kind })
   @run.note_change()
+}
+
+// Paint that's gone mustn't go on shining.
+fn World.undo(edit self) {
+  @strokes.undo(edit @city)
+  @splashes.clear()
 }
 
 fn World.hold_traffic(edit self, level: Traffic?) {

@@ -1,0 +1,107 @@
+import random
+import ./brush { Reach }
+import ./painting { Painting }
+import ./rules/district { District }
+import ./run { Lock }
+import ./world { World }
+
+const whole_city = Reach.city.around(0)
+
+fn dab(edit world: World, reach: Reach, id: JunctionId, kind: Kind) {
+  world.obey(:begin_stroke)
+  world.obey(:paint(reach.around(id), kind))
+}
+
+fn play_until(edit world: World, seconds: Int) {
+  while world.run.seconds < seconds { world.advance(0.125) }
+}
+
+test "a slip that's undone in the same pause leaves the figures of a run that was left alone" {
+  set_time_limit(120s)
+  var world = World()
+  play_until(edit world, 60)
+  dab(edit world, :city, 0, :roundabout)
+  world.obey(:undo)
+  expect world.splashes.is_empty()
+
+  play_until(edit world, 120)
+  standing = world.run.at(120) else panic("it should have got here")
+  figures = standing.figures
+  expect [figures.wanted, figures.put_off, figures.shut_in, figures.out, figures.arrived]
+    == [119_956, 153, 45_233, 25_780, 48_790]
+  expect figures.tenths_per_trip() == 297
+  expect standing.first_locks() == [Lock { place: :lantern_hill, at: 97 }]
+  expect world.run.change_before(120) == 60
+}
+
+test "a junction that one stroke paints twice comes back as the stroke first found it" {
+  var world = World()
+  before = copy world.city.junctions
+  world.obey(:begin_stroke)
+  for kind in Kind.all { world.obey(:paint(whole_city, kind)) }
+  world.obey(:undo)
+  expect world.city.junctions == before and world.strokes.latest.is_empty()
+}
+
+test "an old stroke is undone without touching anything else" {
+  var world = World()
+  before = copy world.city.junctions
+  dab(edit world, :district, 0, :roundabout)
+  world.obey(:hold_traffic(70))
+  play_until(edit world, 50)
+  played = copy world
+  world.obey(:undo)
+
+  expect world.city.streets == played.city.streets and world.run == played.run
+  expect world.held_traffic == 70 and world.city.ticks == played.city.ticks
+  for id, junction in world.city.junctions {
+    if district.containing(id) == District.northgate {
+      expect junction is :timed(now)
+        and before[id] is :timed(was)
+        and (now.phase, now.green_for()) == (was.phase, was.green_for())
+    } else {
+      expect junction == played.city.junctions[id]
+    }
+  }
+}
+
+test "starting over or running again leaves nothing to undo, and the rest of a drag is a stroke" {
+  var world = World()
+  dab(edit world, :city, 0, :timed)
+  world.obey(if each(true, false) { :start_over } else { :run_again(world.run.setup) })
+  layout = Painting.of(world.city)
+  expect world.strokes.latest.is_empty()
+
+  world.obey(:paint(whole_city, :sensing))
+  for _ in 0..2 { world.obey(:undo) }
+  expect Painting.of(world.city) == layout
+}
+
+test "Undo agrees with a pile of the last twenty layouts" {
+  set_time_limit(120s)
+  var rng = random.new(each(1, 2, 3)), world = World(), pile = List<Painting>(), deepest = 0
+  for round in 0..240 {
+    before = Painting.of(world.city)
+    if rng.below(10) < if round % 120 < 70 { 1 } else { 8 } {
+      world.obey(:undo)
+      expect Painting.of(world.city) == (pile.pop() else before)
+    } else {
+      world.obey(:begin_stroke)
+      var has_changed = false
+      for _ in 0..rng.below(4) {
+        patch = Reach.all[rng.below(4)].around(rng.below(40))
+        world.obey(:paint(patch, Kind.all[rng.below(3)]))
+        has_changed = has_changed or Painting.of(world.city) != before
+        world.advance(F64(rng.below(2)) / 6)
+      }
+
+      if has_changed { pile.push(before) }
+      if pile.size > 20 { _ = pile.remove(0) }
+    }
+
+    expect world.strokes.latest.size == pile.size
+    deepest = max(deepest, pile.size)
+  }
+
+  expect deepest == 20
+}
