@@ -3,7 +3,7 @@ import shading { Vec2, vec2 }
 import test_tabs { BrowserTab, TestColor, becomes_true, css, open_tab, wait }
 import ./brush { Reach }
 import ./page/toolbar
-import ./page/visits { color_on_map, look, map, open_city, pause_with_twin, point_on_map }
+import ./page/visits { color_on_map, kind_shown, look, map, open_city, pause_with_twin, point_on_map }
 import ./rules/census { Tally }
 import ./rules/district { District }
 import ./scene/cars
@@ -16,14 +16,6 @@ import ./world { World }
 with test_tabs
 
 fn is_red(color: TestColor) -> Bool { color.r > 230 and color.g < 110 and color.b < 110 }
-
-// Goes by the color of the roof to the junction's southeast.
-fn kind_shown(tab: BrowserTab, column: F32, row: F32) -> Kind? {
-  roof = color_on_map(tab, vec2(column, row) * 15 + 4)
-  if roof.g > roof.r + 20 and roof.g >= roof.b { return :sensing }
-  if roof.b > roof.g + 20 and roof.r > roof.g { return :roundabout }
-  if roof.r < roof.g < roof.b < roof.r + 30 and roof.b > 40 { :timed } else { none }
-}
 
 test "the map shows each junction's kind, and a drag repaints those under it" {
   set_time_limit(16m)

@@ -12,6 +12,7 @@ import ../rules/trips { Traffic }
 import ../run { Setup }
 import ../scene/layout
 import ../world { Order }
+import ./readings
 
 pub table Pace | title: Str | factor: F64 {
   paused       | "Pause"    | 0
@@ -47,7 +48,10 @@ pub live under_brush = if @is_using_keys { some(@touched) } else { @hovered }
 
 var orders: List<Order> = []
 var pointers = gestures.Pointers()
-var is_painting = false
+
+// What the latest press does until it lifts. One that Undo has ended does nothing more.
+type Drag = moves_map | paints | ended
+var drag = Drag.moves_map
 
 pub fn choose_pace(chosen: Pace) { @pace = chosen }
 pub fn choose_paint(kind: Kind?) { @paint = kind }
@@ -64,6 +68,13 @@ pub fn run_again(setup: Setup) {
   send(:run_again(setup))
 }
 
+pub fn undo() {
+  // The readings don't yet know of any paint that's waiting for the next frame.
+  if not readings.can_undo and not @orders.any(order => order is :paint(_, _)) { return }
+  if @drag == :paints { @drag = :ended }
+  send(:undo)
+}
+
 pub fn resize_map(size: Vec2) {
   if @camera.screen != size { @camera.screen = size }
 }
@@ -74,7 +85,9 @@ pub fn take_orders() -> List<Order> { replace(edit @orders, []) }
 
 pub fn press(event: PointerEvent) {
   @pointers.press(event)
-  @is_painting = @paint is not none and event.button == 0 and @pointers.count() == 1
+  is_painting = @paint is not none and event.button == 0 and @pointers.count() == 1
+  @drag = if is_painting { :paints } else { :moves_map }
+  if is_painting { send(:begin_stroke) }
   hover(event)
   @touched = @watched
 
@@ -85,7 +98,7 @@ pub fn press(event: PointerEvent) {
 pub fn move(event: PointerEvent) {
   hover(event)
   motion = @pointers.move(event) else return
-  if @is_painting { stroke(motion) } else { move_camera(motion) }
+  if @drag == :moves_map { move_camera(motion) } else { stroke(motion) }
 }
 
 pub fn lift(event: PointerEvent) {
@@ -100,7 +113,7 @@ fn hover(event: PointerEvent) {
 }
 
 fn stroke(motion: Motion) {
-  if not @is_painting { return }
+  if @drag != :paints { return }
   kind = @paint else return
   from = on_map(motion.x - motion.dx, motion.y - motion.dy)
   for patch in @reach.along(from, on_map(motion.x, motion.y)) { send(:paint(patch, kind)) }
@@ -114,7 +127,7 @@ pub fn press_key(event: KeyEvent) {
     "right" => step_brush(:east)
     "down" => step_brush(:south)
     "left" => step_brush(:west)
-    "enter" => dab()
+    "enter" => dab(event)
     else => {
       size = @camera.screen.to_f64()
       move_camera(gestures.key(event, size.x, size.y) else return)
@@ -128,9 +141,12 @@ pub fn lose_focus() { @is_using_keys = false }
 
 fn step_brush(heading: Heading) { put_brush_on(grid.neighbor(@watched, heading) else @watched) }
 
-fn dab() {
+fn dab(event: KeyEvent) {
   put_brush_on(@watched)
-  if @paint is some(kind) { send(:paint(@reach.around(@watched), kind)) }
+  kind = @paint else return
+  is_in_drag = @drag == :paints and @pointers.count() == 1
+  if not event.repeat and not is_in_drag { send(:begin_stroke) }
+  send(:paint(@reach.around(@watched), kind))
 }
 
 fn put_brush_on(junction: JunctionId) {

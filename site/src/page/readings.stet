@@ -12,6 +12,7 @@ pub var census = Census.empty()
 pub var run = Run(Setup { painting: Painting.first() })
 pub var history: List<Sample> = []
 pub var inspection: Inspection? = none
+pub var can_undo = false
 
 // It's none unless the viewer is riding along with a car.
 pub var blocks_to_go: Size? = none
@@ -35,5 +36,6 @@ pub fn read(world: World) {
   if @census != world.census { @census = world.census }
   if @run != world.run { @run = world.run }
   if @history != world.history { @history = world.history }
+  @can_undo = not world.strokes.latest.is_empty()
   @wave = rush_hour.traffic_at(world.city.ticks)
 }

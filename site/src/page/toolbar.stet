@@ -4,6 +4,7 @@ import ../brush { Reach }
 import ../rules/junction { Kind }
 import ./controls
 import ./keys
+import ./readings
 
 pub table title(kind: Kind) -> Str {
   :timed      => "Timed lights"
@@ -58,6 +59,15 @@ pub view Toolbar() {
           </button>
         }
       </div>
+      <button
+        disabled={not readings.can_undo}
+        data-tip="Take back the latest stroke."
+        data-tip-keys={keys.hint(:undo)}
+        on.click={controls.undo()}
+      >
+        <Icon name={icons.undo_2}/>
+        "Undo"
+      </button>
     </div>
   </div>
 }

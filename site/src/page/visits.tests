@@ -1,8 +1,9 @@
 // Helpers for the tests that open the page.
 import json
-import shading { Vec2 }
+import shading { Vec2, vec2 }
 import test_tabs { BrowserTab, TestColor, css, open_blank_tab, wait }
 import ../logbook { Logbook }
+import ../rules/junction { Kind }
 import ../world { World }
 
 pub const map = css("#map")
@@ -49,6 +50,14 @@ pub fn look(tab: BrowserTab) {
 // Before any zoom, the whole city fits at two pixels to a unit, with a margin of 15 units.
 pub fn color_on_map(tab: BrowserTab, at: Vec2) -> TestColor {
   tab.color_at(map, F64(at.x + 15) * 2, F64(at.y + 15) * 2)
+}
+
+// Goes by the color of the roof to the junction's southeast.
+pub fn kind_shown(tab: BrowserTab, column: F32, row: F32) -> Kind? {
+  roof = color_on_map(tab, vec2(column, row) * 15 + 4)
+  if roof.g > roof.r + 20 and roof.g >= roof.b { return :sensing }
+  if roof.b > roof.g + 20 and roof.r > roof.g { return :roundabout }
+  if roof.r < roof.g < roof.b < roof.r + 30 and roof.b > 40 { :timed } else { none }
 }
 
 pub fn point_on_map(tab: BrowserTab, at: Vec2) {
