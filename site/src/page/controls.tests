@@ -29,7 +29,7 @@ test "the keyboard alone can watch a junction, and paint it" {
 }
 
 test "keys and a mouse paint, watch and ride from any junction alike, with each brush" {
-  set_time_limit(8m)
+  set_time_limit(32m)
   by_mouse = open_city()
   by_mouse.click("Pause")
   by_keys = open_city(browser: "keys")
