@@ -12,6 +12,7 @@ import ./rules/junction { Junction }
 import ./rules/lane { Lane }
 import ./rules/streets { Streets }
 import ./rules/trips
+import ./strokes { Strokes }
 import ./world { World }
 
 // Whatever a handler or a task does, cars and lights only change by way of the proved steps.
@@ -22,6 +23,8 @@ claim never uses Streets.new except [City.new]
 claim never uses Streets.set_out except [trips.start]
 claim never uses Streets.cross except [Junction.step]
 claim never uses Junction.step except [City.step]
+claim never uses City.paint except [Strokes.paint]
+claim never uses City.restore except [Strokes.undo]
 claim never uses City.new except [World.new, World.obey]
 
 view Page() {

@@ -3,7 +3,9 @@ import shading { Vec2, vec2 }
 import test_tabs { BrowserTab, TestColor, becomes_true, css, open_tab, wait }
 import ./brush { Reach }
 import ./page/toolbar
-import ./page/visits { color_on_map, kind_shown, look, map, open_city, pause_with_twin, point_on_map }
+import ./page/visits {
+  color_on_map, kind_shown, look, map, open_city, pause_with_twin, point_on_map,
+}
 import ./rules/census { Tally }
 import ./rules/district { District }
 import ./scene/cars

@@ -13,7 +13,7 @@ import ./rules/rush_hour
 import ./rules/trips { Traffic }
 import ./run { Run, Setup, Step, first_step, keeps_past }
 import ./scene/paths { parking_steps }
-import ./strokes { Strokes }
+import ./strokes { Strokes, lead_up_to }
 
 const seed = 1
 
@@ -64,6 +64,9 @@ pub type World {
     if @city.ticks == step * 6 { @run.at(step)?.figures == @city.figures }
   }
   claim every method except [obey] { keeps_past(old @run, @run) }
+  // The strokes account for all the paint since the oldest of them, however many ticks have passed.
+  claim lead_up_to(@strokes, @city)
+  claim every method except [obey, paint, undo] { identical(@strokes, old @strokes) }
   // Only an order can swap the city for a new one, or an earlier one, and so lose its cars.
   claim every method except [obey] {
     @city.ticks > old @city.ticks or identical(@city.streets, old @city.streets)
@@ -85,6 +88,17 @@ pub fn World.obey(edit self, order: Order) -> ignorable Run? {
   } else {
     result is none and identical(@city.streets, old @city.streets) and keeps_past(old @run, @run)
   }
+
+  // Undo brings back exactly the layout from before the stroke, and the run goes on as it was.
+  claim if order is :undo and (old @strokes).latest.last() is some(stroke) {
+    every id: JunctionId { @city.junctions[id].kind() == stroke.layout.kinds[id] }
+  }
+
+  claim if order is :undo {
+    @run == old @run and @city.ticks == old @city.ticks and @held_traffic == old @held_traffic
+  }
+
+  claim if order is :start_over | :run_again(_) { @strokes.latest.is_empty() }
 
   match order {
     :begin_stroke => @strokes.begin()

@@ -40,6 +40,7 @@ pub type City {
       and identical(@gridlock, old @gridlock)
       and @figures == old @figures
       and @ticks == old @ticks
+      and @last_greens == old @last_greens
   }
   // Between ticks, a junction only changes by being replaced with one that begins well, or by being
   // brought back, which has its own claims.
@@ -81,6 +82,11 @@ fn build(kind: Kind, edit rng: Rng) -> Junction {
 // Rebuilds a junction, unless it's of that kind already, and returns the one that was there.
 pub fn City.paint(edit self, id: JunctionId, kind: Kind) -> ignorable Replaced? {
   claim @junctions[id].kind() == kind and identical(@streets, old @streets)
+  claim (result is none) == ((old @junctions)[id].kind() == kind)
+  claim if result is some(replaced) {
+    replaced.junction == (old @junctions)[id] and replaced.at == @ticks
+  }
+
   claim every other: JunctionId {
     is_rebuilt = other == id and (old @junctions)[id].kind() != kind
     if not is_rebuilt {
@@ -106,6 +112,35 @@ pub fn City.paint(edit self, id: JunctionId, kind: Kind) -> ignorable Replaced? 
 // Brings back a junction that was painted over. It carries on at once, unless those that stood here
 // meanwhile have let in cars that it would send its own into.
 pub fn City.restore(edit self, id: JunctionId, replaced: Replaced) {
+  claim every other: JunctionId { other == id or @junctions[other] == (old @junctions)[other] }
+  claim is_as_it_was(@junctions[id], replaced, @ticks)
+
+  // Once time has passed, a light waits for the cars of a roundabout, and after another phase.
+  claim if @ticks > replaced.at and @junctions[id].signal() is not none {
+    every to: LaneId {
+      every car in @streets.lanes[to].cars {
+        if is_inside(car, id) and car.came_by is :round_left | :round_straight | :round_right {
+          is_closed_for(@junctions[id], car.spot - 9)
+        }
+      }
+    }
+  }
+
+  claim if @ticks > replaced.at and @junctions[id].signal() is some(signal) {
+    if @last_greens[id] is some(last) and last.phase != signal.phase and @ticks < last.at + 3 {
+      is_closed_for(@junctions[id], last.at + 3 - @ticks)
+    }
+  }
+
+  // A roundabout waits for every car, if the paint has had time to let any in.
+  claim if @ticks > replaced.at + 10 and @junctions[id] is :roundabout(_) {
+    every to: LaneId {
+      every car in @streets.lanes[to].cars {
+        if is_inside(car, id) { is_closed_for(@junctions[id], car.spot - 9) }
+      }
+    }
+  }
+
   ticks_away = @ticks - replaced.at
   var junction = replaced.junction
   match edit junction {
@@ -125,10 +160,39 @@ pub fn City.restore(edit self, id: JunctionId, replaced: Replaced) {
   @junctions[id] = junction
 }
 
+// A light is as far through the same phase, and if no tick has passed then nothing at all differs.
+pub spec fn is_as_it_was(junction: Junction, replaced: Replaced, now: Size) -> Bool {
+  was = replaced.junction
+  junction.kind() == was.kind()
+    and junction.signal()?.phase == was.signal()?.phase
+    and junction.signal()?.green_for() == was.signal()?.green_for()
+    and (now != replaced.at or junction == was)
+}
+
+// This goes by the car's route, so that it can judge the search of the lanes below.
+spec fn is_inside(car: Car, id: JunctionId) -> Bool {
+  car.spot > 9
+    and car.came_by != :driveway
+    and car.route.get(car.leg - 1) is some(from)
+    and grid.junction_of(from) == id
+}
+
 // A car that's crossing a junction is already in its next lane, behind that lane's last spot.
 fn City.cars_inside(self, id: JunctionId) -> List<Car> {
+  claim every to: LaneId {
+    every car in @streets.lanes[to].cars {
+      if is_inside(car, id) { result.has(car) }
+    }
+  }
+
   var found = List<Car>()
-  for way in movement.all {
+  for done, way in movement.all {
+    invariant every to: LaneId {
+      every car in @streets.lanes[to].cars {
+        if is_inside(car, id) and movement.all[..done].has(grid.movement_of(to)) { found.has(car) }
+      }
+    }
+
     ahead = grid.neighbor(id, way.heading) else continue
     cars = @streets.lanes[grid.lane_for(ahead, way)].cars
     found.append(cars.filter(car => car.spot >= lane.capacity and car.came_by != :driveway))
@@ -138,6 +202,8 @@ fn City.cars_inside(self, id: JunctionId) -> List<Car> {
 }
 
 fn ticks_to_leave(cars: [Car]) -> u8 {
+  claim every car in cars { result >= car.spot - 9 }
+
   u8(cars.map(car => car.spot - lane.capacity + 1).max() else 0)
 }
 
@@ -180,6 +246,17 @@ pub fn City.step(edit self, traffic: Traffic) {
 
   // However the tick is put together, nobody runs a red light or an amber one.
   claim every from: LaneId { stops_at_light(old @streets, @streets, @junctions, from) }
+
+  // A tick leaves the layout alone, and notes each green that it gives.
+  claim every id: JunctionId { @junctions[id].kind() == (old @junctions)[id].kind() }
+  claim every id: JunctionId {
+    @last_greens[id]
+      == if @junctions[id].signal() is some(signal) and signal.has_green() {
+        some(Green { phase: signal.phase, at: @ticks })
+      } else {
+        (old @last_greens)[id]
+      }
+  }
 
   // No ring goes unnoticed for more than six ticks.
   claim @ticks == old @ticks + 1
