@@ -30,7 +30,7 @@ Drivers never change their routes. But they hear the traffic news before they le
 
 **A stroke** is all that's painted from one press of the mouse or a finger until it lifts, or by one press of Enter, however long that's held. An Enter during a drag is part of the drag. A stroke that changes no junction doesn't count.
 
-Undo takes back the latest stroke, and so on through the latest twenty, at any pace and however old they are. It also ends a drag, which then neither paints nor moves the map. With nothing to take back, it does nothing. There's no Redo. "Start over", "Run again" and a reload leave nothing to undo, and the paint that outlasts a reload is as Undo left it.
+Undo takes back the latest stroke, and so on through the latest twenty, at any pace and however old they are. It also ends a drag, which then neither paints nor moves the map. If that drag hasn't yet changed anything, the stroke before it is taken back. With nothing to take back, Undo does nothing. There's no Redo. "Start over", "Run again" and a reload leave nothing to undo, and the paint that outlasts a reload is as Undo left it.
 
 **Each junction comes back as it was when the stroke reached it:** the same kind, and for a light the same phase, just as far through it. Other junctions, the cars, the clock, the traffic setting and the kept runs are left alone. So a slip that's made and undone in one pause has no effect on the figures, though it still counts for "changed at".
 
@@ -69,6 +69,7 @@ A run says "changed at 2:15" if that's when its paint or its traffic setting was
 - **A car doesn't give way as it leaves a driveway.** It only needs room in its own lane, so now and then one is drawn through another as it fades in.
 - **The comparison hides the toasts about rings** while it's open, since they would cover its figures.
 - **Paint belongs to its tab,** as kept runs do. Closing the tab loses both.
+- **The shortcut for Undo is off while the comparison is open,** as the other shortcuts are.
 - **Undo doesn't turn back time.** A queue or a ring that formed while the slip was there stays.
 
 ## The rules
@@ -76,10 +77,10 @@ A run says "changed at 2:15" if that's when its paint or its traffic setting was
 These are **proved** of the simulation, in site/src/rules.
 
 - **Crossing movements never get green together,** and nor do two that merge into one street. Each change of phase has three ticks of no green. (signal.stet)
-- **A repainted junction lets no car in for ten ticks,** which is as long as a car that's inside can need to get out. (city.stet, junction.stet)
+- **A repainted junction lets no car in for ten ticks,** which is as long as a car that's inside can need to get out. One that Undo brings back has its own rules, below. (city.stet, junction.stet)
 - **At a light, a waiting car goes just when it has a green and room ahead.** There's room if its next lane isn't full, and it wouldn't cut in ahead of a car that's still on its way there. Within a lane, a car moves up whenever the next spot is free. (right_of_way.stet, junction.stet, lane.stet)
-- **A timed light keeps its cycle,** with greens of 14, 6, 14 and 6 ticks. Every lane has a green in one of them. (signal.stet)
-- **A sensing light picks the phase with the greatest queue difference,** counting each lane that the phase turns green once, and no other. A lane that's empty or blocked adds nothing. The light chooses when it's built, at every 11th tick of a green, and from the second tick on whenever its own phase's difference is 0. It changes at no other time. (sensing.stet)
+- **A timed light keeps its cycle,** with greens of 14, 6, 14 and 6 ticks. Every lane has a green in one of them. Only a wait after Undo can cut a green short. (signal.stet)
+- **A sensing light picks the phase with the greatest queue difference,** counting each lane that the phase turns green once, and no other. A lane that's empty or blocked adds nothing. The light chooses when it's built, at every 11th tick of a green, and from the second tick on whenever its own phase's difference is 0. It changes at no other time. One that Undo brings back has its old phase until it next chooses. (sensing.stet)
 - **A driver gives way at a roundabout.** The circle has twelve places, and a car only enters if none is at its entrance, just past it or in the four places before it. Once it's open, no waiting car is left behind that still has such a gap, and room ahead. (right_of_way.stet, junction.stet)
 - **No car enters a full block.** No lane ever has more than ten cars, no two cars share a spot in a lane, and no car stands inside a junction. (lane.stet)
 - **No car disappears, or jumps.** The cars that have set out always equal those in the lanes plus those that have parked. A car leaves a lane only for the next one on its route, which is in the block that its turn leads to, or to park at the route's end. Of the viewer's orders, only "Start over" and "Run again" touch the cars, and a world never starts over by itself. (streets.stet, trips.stet, ../world.stet)
@@ -96,6 +97,13 @@ These are **proved** of runs and their figures.
 - **A run is kept just if it reached 0:50,** exactly as it's handed over, and pushes out the oldest only when there are five. "Forget" drops one run and no other. A number never comes to stand for a different run. That the page hands a run over, and that it outlasts a reload, are only tested. (logbook.stet)
 - **The latest step that all the runs have reached, and that any has,** are found rightly, up to 60:00. (comparison.stet)
 
+These are **proved** of Undo.
+
+- **Undo brings back exactly the layout from before the stroke,** however many ticks have passed. A stroke is listed at its first change, which pushes out the oldest only when there are twenty. "Start over" and "Run again" leave none. Where a stroke begins and ends is only tested. (strokes.stet, world.stet)
+- **A light comes back just as far through the same phase,** and if no tick has passed, a junction comes back the same in every way. No other junction changes. (strokes.stet, rules/city.stet)
+- **Undo never moves, adds or removes a car.** It leaves the clock, the traffic setting and the run's record alone, and ends no run. That the page then leaves the kept runs alone is only tested. (world.stet)
+- **A junction that comes back waits for what's in its way.** Once a tick has passed, a light lets no car in until those from a roundabout are out, or within three ticks of another phase's green. After more than ten ticks, a roundabout lets none in until all are out. That they wait no longer, and that a roundabout that's back sooner knows where its cars are, are only tested. (rules/city.stet, rules/junction.stet)
+
 The proofs stop where the drawing begins. They show that a junction's lights are packed for the GPU without loss, and that a scene only asks for the outlines of real rings. They don't say what's drawn, or that any car's wait ever ends.
 
 These are **only tested.**
@@ -104,10 +112,11 @@ These are **only tested.**
 - An outline follows its ring's blocks and no others. That's tried on three shapes of ring. A test with a GPU also reads every sidewalk of the map before any ring, once some have locked, and after "Start over".
 - Drivers set out, on routes with one turn at most, and in light traffic every car arrives.
 - A sensing light's phases take turns when they all score 0. At a roundabout, a block's lanes take turns.
-- The circle that drivers give way to has its cars at the same places as their lanes do. A freshly painted one counts as full until it opens.
-- The middles of cars in a junction stay a car's width apart, even when it's repainted. That leaves out cars that are fading in or out at a driveway, which can overlap others on the screen.
+- The circle that drivers give way to has its cars at the same places as their lanes do. One that's freshly painted, or waiting after Undo, counts as full until it opens.
+- The middles of cars in a junction stay a car's width apart, even when it's repainted or brought back by Undo. That leaves out cars that are fading in or out at a driveway, which can overlap others on the screen.
 - The picture and the page show the simulation. Each car is sent to the GPU once. Tests with a GPU look for cars, lights, roofs, islands, the brush and a ride's route, and read the page's figures and its chart.
 - The keys paint and watch the same junctions as a mouse. Paint outlasts a reload, and both paint and cars outlast a lost GPU.
+- Undo works by button, keys and finger, ends a drag, and is disabled just when there's nothing to take back. A slip that's undone in the same pause leaves a run's figures alone. The button is in view on a laptop and a phone.
 - "Run again" brings back a run's layout and traffic, and repeats its figures at any pace.
 - A district's time is that of its first ring, and all that tie for first are named. Nobody is put off by the news before the first ring. A run's first change is noted, and only a real one.
 - The right figures are highlighted. The comparison's table, pictures and chart are read back, and it works by keyboard. No text in it covers other text on a laptop or a phone, and nor do the labels of twelve locked districts.
@@ -121,6 +130,6 @@ It has only been run on Chromium's software GPU, so its frame rate on a real one
 
 ## The code
 
-It's all in site/src. rules/ has the traffic, which is kept in whole numbers, and city.stet is the place to start. right_of_way.stet and the `spec fn`s say the rules again in their own terms, so that they can judge the code. Don't merge them with it. scene/ has the shaders, and page/ has the controls. world.stet turns the page's seconds and orders into the city's ticks. run.stet records a run, logbook.stet keeps the latest five, and comparison.stet sets them side by side. A Painting and a Logbook are saved, so run `stet accept` if they or their parts change. A kept run stays comparable only while the simulation and its seeds stay the same.
+It's all in site/src. rules/ has the traffic, which is kept in whole numbers, and city.stet is the place to start. right_of_way.stet and the `spec fn`s say the rules again in their own terms, so that they can judge the code. Don't merge them with it. scene/ has the shaders, and page/ has the controls. world.stet turns the page's seconds and orders into the city's ticks. strokes.stet keeps what Undo needs, run.stet records a run, logbook.stet keeps the latest five, and comparison.stet sets them side by side. A Painting and a Logbook are saved, so run `stet accept` if they or their parts change. A kept run stays comparable only while the simulation and its seeds stay the same.
 
 The page uses Stet's look, icons, dialog, data table, tooltips, toasts, shortcuts, gestures and zoom buttons. It leaves out extra/zoomable's frame, which enlarges a finished picture and takes every drag, because this map is drawn afresh at each scale and a drag has to paint. Stet has no part for charts here, so both are drawn by hand.
