@@ -10,6 +10,8 @@ import ./page/toolbar { Toolbar }
 import ./rules/city { City }
 import ./rules/junction { Junction }
 import ./rules/lane { Lane }
+import ./rules/roundabout { Circle }
+import ./rules/signal { Signal }
 import ./rules/streets { Streets }
 import ./rules/trips
 import ./strokes { Strokes }
@@ -25,6 +27,8 @@ claim never uses Streets.cross except [Junction.step]
 claim never uses Junction.step except [City.step]
 claim never uses City.paint except [Strokes.paint]
 claim never uses City.restore except [Strokes.undo]
+claim never uses Signal.hold except [City.restore]
+claim never uses Circle.hold except [City.restore]
 claim never uses City.new except [World.new, World.obey]
 
 view Page() {

@@ -61,15 +61,18 @@ pub type Signal {
   age: Age = 0,
   pub readonly held: u8 = 0,
 }
+  claim every method except [hold] { @held <= old @held }
 
 pub fn Signal.new(phase: Phase) -> Signal {
-  claim result.green_for() == -3
+  claim result.green_for() == -3 and result.held == 0
 
   Signal { phase }
 }
 
 // A new signal that stays red for this many more ticks.
 pub fn Signal.closed(phase: Phase, ticks: u8) -> Signal {
+  claim result.held == 0
+
   Signal { phase, age: clearance - 1 - Int(ticks) }
 }
 
@@ -137,6 +140,8 @@ pub spec fn keeps_cycle(before: Signal, after: Signal) -> Bool {
 }
 
 // In a tick, either the phase gets a tick older, or a new one begins with three ticks of no green.
+// Any hold gets a tick shorter.
 pub spec fn keeps_time(before: Signal, after: Signal) -> Bool {
   after.green_for() == if after.phase == before.phase { before.green_for() + 1 } else { -3 }
+    and after.held == max(Int(before.held) - 1, 0)
 }
