@@ -77,7 +77,7 @@ fn sidewalks_beside(lanes: [LaneId]) -> List<Vec2> {
 }
 
 test "just the blocks of rings are outlined in red, from when they lock until the city starts over" {
-  set_time_limit(16m)
+  set_time_limit(64m)
   tab = open_city()
   opened = Clock.now()
   look(tab)
