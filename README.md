@@ -74,7 +74,7 @@ A run says "changed at 2:15" if that's when its paint or its traffic setting was
 
 ## The rules
 
-These are **proved** of the simulation, in site/src/rules.
+These are **proved** of the simulation, in site/src/rules. A tick is a sixth of a second on the clock.
 
 - **Crossing movements never get green together,** and nor do two that merge into one street. Each change of phase has three ticks of no green. (signal.stet)
 - **A repainted junction lets no car in for ten ticks,** which is as long as a car that's inside can need to get out. One that Undo brings back has its own rules, below. (city.stet, junction.stet)
@@ -90,19 +90,19 @@ These are **proved** of the simulation, in site/src/rules.
 
 These are **proved** of runs and their figures.
 
-- **Every run has the same drivers.** The trips that a tick tries, and counts as wanted, are worked out from the tick and its traffic level alone. (rules/city.stet)
+- **Runs with the same traffic have the same drivers.** The trips that are wanted at a tick depend only on the tick and its traffic level. That the level is the one you set, and that each car takes the route its driver wanted, are only tested. (rules/city.stet)
 - **Every trip is accounted for.** After each tick, the trips wanted equal the two counts of drivers who stayed home, plus the cars in the lanes, plus the cars that have parked. Which of the two counts a driver goes in is only tested. (rules/figures.stet, rules/city.stet)
-- **The time per trip** has a tick for each tick that each car has been out, is divided by the cars that have set out, and is rounded to the nearest tenth of a second. (the same files)
-- **A run records the figures that its city has** at each step of ten seconds, and its clock keeps the city's time. Nothing later changes those figures, the districts that were locked by then, or the layout and traffic that it began with. (world.stet, run.stet)
-- **A run is kept just if it reached 0:50,** exactly as it's handed over, and pushes out the oldest only when there are five. "Forget" drops one run and no other. A number never comes to stand for a different run. That the page hands a run over, and that it outlasts a reload, are only tested. (logbook.stet)
-- **The latest step that all the runs have reached, and that any has,** are found rightly, up to 60:00. (comparison.stet)
+- **The time per trip** is all the time that cars have been out, divided by the cars that have set out, to the nearest tenth of a second. (the same files)
+- **A run records its city's real counts and time per trip,** every ten seconds up to 60:00, and its clock keeps the city's time. It also records its first layout and traffic, and when each district locked, but that those are right is only tested. Nothing later changes any of these. (world.stet, run.stet)
+- **A run is kept, unchanged, if it reached 0:50, and not otherwise.** It pushes out the oldest only when there are five. "Forget" drops one run and no other. A number never comes to stand for a different run. That's proved of the list of kept runs. That the page's buttons use the list rightly, and that it outlasts a reload, are only tested. (logbook.stet)
+- **The comparison finds the right times to open at and to end at.** Those are the latest ten-second steps that the shortest run and the longest have reached, up to 60:00. (comparison.stet)
 
 These are **proved** of Undo.
 
-- **Undo brings back exactly the layout from before the stroke,** however many ticks have passed. A stroke is listed at its first change, which pushes out the oldest only when there are twenty. "Start over" and "Run again" leave none. Where a stroke begins and ends is only tested. (strokes.stet, world.stet)
-- **A light comes back just as far through the same phase,** and if no tick has passed, a junction comes back the same in every way. No other junction changes. (strokes.stet, rules/city.stet)
+- **Undo brings back exactly the layout from before the stroke,** however many ticks have passed. "Start over" and "Run again" leave nothing to undo. Where a stroke begins and ends, and that all of the latest twenty are still there to undo, are only tested. (strokes.stet, world.stet)
+- **A light comes back just as far through the same phase,** and if no tick has passed, a junction comes back the same in every way. No other junction changes. It isn't proved that the run then goes on as if there had been no slip, and after more paint it doesn't (see REVIEWS.md). (strokes.stet, rules/city.stet)
 - **Undo never moves, adds or removes a car.** It leaves the clock, the traffic setting and the run's record alone, and ends no run. That the page then leaves the kept runs alone is only tested. (world.stet)
-- **A junction that comes back waits for what's in its way.** Once a tick has passed, a light lets no car in until those from a roundabout are out, or within three ticks of another phase's green. After more than ten ticks, a roundabout lets none in until all are out. That they wait no longer, and that a roundabout that's back sooner knows where its cars are, are only tested. (rules/city.stet, rules/junction.stet)
+- **A junction that comes back waits for what's in its way.** If the city has played on, a light lets no car in until any cars going round there have left, and three ticks have passed since another phase's green. A roundabout that was gone for over ten ticks lets none in until the junction is empty. It's only tested that they wait no longer than that, and that a roundabout that comes back sooner gives way to the cars on it. (rules/city.stet, rules/junction.stet)
 
 The proofs stop where the drawing begins. They show that a junction's lights are packed for the GPU without loss, and that a scene only asks for the outlines of real rings. They don't say what's drawn, or that any car's wait ever ends.
 
@@ -116,7 +116,7 @@ These are **only tested.**
 - The middles of cars in a junction stay a car's width apart, even when it's repainted or brought back by Undo. That leaves out cars that are fading in or out at a driveway, which can overlap others on the screen.
 - The picture and the page show the simulation. Each car is sent to the GPU once. Tests with a GPU look for cars, lights, roofs, islands, the brush and a ride's route, and read the page's figures and its chart.
 - The keys paint and watch the same junctions as a mouse. Paint outlasts a reload, and both paint and cars outlast a lost GPU.
-- Undo works by button, keys and finger, ends a drag, and is disabled just when there's nothing to take back. A slip that's undone in the same pause leaves a run's figures alone. The button is in view on a laptop and a phone.
+- Undo works by button, keys and finger, and is disabled just when there's nothing to take back. Its shortcut ends a mouse's drag. A slip that's undone in the same pause leaves the figures alone, in a run with no other paint. The button is in view on a laptop and a phone.
 - "Run again" brings back a run's layout and traffic, and repeats its figures at any pace.
 - A district's time is that of its first ring, and all that tie for first are named. Nobody is put off by the news before the first ring. A run's first change is noted, and only a real one.
 - The right figures are highlighted. The comparison's table, pictures and chart are read back, and it works by keyboard. No text in it covers other text on a laptop or a phone, and nor do the labels of twelve locked districts.
