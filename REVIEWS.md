@@ -36,3 +36,44 @@ Two bugs, both in Undo. I found no break of the traffic rules, and no panic.
 - **On the page,** with the software GPU: double clicks on "Forget", "Run again" and "Close", the zoom buttons at their limits, a canceled touch, paint and Undo while the GPU was lost, traffic at 0% and 150%, and 120 random steps with five hour-long runs kept. I looked at the layout on a laptop and on a phone both ways up, and at the map with rings, from far and near.
 - **The proved rules,** in a native build: two runs of 1,500 ticks at 150%, with random strokes and undos. No greens crossed, phases kept three ticks apart, no lane overfilled, no car was lost or doubled, every ring was real, and each Undo brought back its layout. The opening run also went past 60:00 without trouble.
 - **Not tried:** a real GPU, a real phone, and any browser but Chromium.
+
+## 2027-01-08, of 1985031
+
+A second review, which looked where the one above didn't. The code is the same, so both of its bugs are still there. I found two more, both small, and no lost data or panic.
+
+### Bugs
+
+**1. With the District brush, tapping a district's name paints another district.**
+
+- *Input.* In a new tab, on a touch screen of 390 by 844, pause, and choose the District brush and timed lights. Tap the middle of the words "Corn Market".
+- *Right answer.* Corn Market gets the timed lights, or at worst nothing changes. That's the district that the viewer touched by name, and a finger gets no outline of the brush to warn it otherwise.
+- *What it did.* It painted all of Old Town, and left Corn Market alone. I tapped the middle of all twelve names, and none painted its own district. Eight painted the one to the north, and the four in the top row did nothing. With a mouse, the upper half of a name does the same, and the lower half paints the right district. Undo brings back the paint, but the run still counts as changed.
+
+**2. A light that's waiting after Undo turns amber, with no green before it.**
+
+- *Input.* In a new tab, pause, and start over. Paint the whole city with roundabouts, play to the first tick of 0:50, pause, and undo. Point at Northgate's junction in the eighth column and the third row, and play slowly.
+- *Right answer.* Red throughout the wait. README.md says that "a light stays red until any cars that are going round a roundabout there have left".
+- *What it did.* In the close-up, four lanes went from red to amber and back to red, while two cars were still going round. In a native build of the same steps, 216 of the 576 lights that came back went from red to amber in their wait. It lasts two ticks, and only the picture is wrong, since no car goes on amber.
+
+### For the owner to decide
+
+- **In light traffic, the slower layout can be highlighted for the most arrived.** Hold the traffic at 25%, and run a city of timed lights and one of roundabouts to 5:00. Neither locks, and the table below is what the comparison shows. The timed lights win only because fewer of their drivers give up at the driveway. That doesn't take a full lane: at 10% with roundabouts, 981 of 12,226 drivers had given up by 2:00, though no lane ever had more than five cars. README.md says that a car "only needs room in its own lane", so a viewer would take "driveway blocked" to mean a jam. Should a driver wait a moment for a passing car, or should the page explain it?
+
+| At 5:00 | Driveway blocked | Arrived | Time per trip |
+|-|-|-|-|
+| Timed lights | 8,452 | **61,611** | 26.2 s |
+| Roundabouts | 13,972 | 58,804 | **16.6 s** |
+
+- **An uneven pinch paints.** With the City brush, a first finger that slid 12 pixels before the second landed repainted the whole city. At 8 pixels it didn't. Should a second finger that lands so soon take the stroke back?
+- **On a phone, the toasts about rings cover Pause,** just when you'd want to stop and look. At 390 by 844, two toasts cover all the pace buttons, and most of the traffic slider.
+- **With a mouse, "Ride along" doesn't start from the junction that you were watching.** Point at one in Salt Quay, and go to the button. The close-up jumps back to the junction that was last pressed, or to Old Town, and the ride starts there. Pressing a junction first paints it, unless Move is chosen.
+- **"Ride along" loses the keyboard's focus,** so a second Enter doesn't press "Get out".
+
+### What I tried
+
+- **The built site in Chromium,** with the software GPU, driven by the browser's own input events: the wheel, the right and middle buttons, two buttons at once, a pen, and Ctrl+Z with Caps Lock or a Russian layout. I also opened the comparison during a drag, pressed shortcuts after "Forget" and after closing it, held Enter on "Start over", and left the page and came back. I looked at the bridges from near, and at the map on a 5K screen.
+- **A run at Fast to 10:00,** with the comparison open. It kept its chosen time, no toasts piled up behind it, and the script's memory stayed under 14 MB.
+- **Gridlock, judged by its effect,** in a native build. I jammed four random layouts at 150%, and then gave each 3,000 ticks with no new trips. Every car that was left was in a lane marked as stuck, and no lane that had been marked before lost its front car.
+- **Rides,** from all 864 junctions for 1,200 ticks. None lost its car, or went on after it had parked.
+- **README.md's opening story** holds for 25 minutes of waves, on the opening layout and on a city of each kind. With the traffic held at 150%, sensing lights lock before roundabouts do, at 1:25 and not 1:39.
+- **Not tried:** a real GPU, a real phone, and any browser but Chromium. As the issue asked, I didn't check what README.md calls proved.
