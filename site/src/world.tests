@@ -1,6 +1,7 @@
 import ./brush { Reach }
 import ./page/controls { Pace }
 import ./rules/district { District }
+import ./rules/signal { Phase }
 
 test "starting over clears the rings, and keeps the paint" {
   set_time_limit(120s)
@@ -76,4 +77,34 @@ test "a district's time is that of its first ring, and nobody is put off before 
   }
 
   expect first_rings.size >= 4 and world.city.figures.put_off > 0
+}
+
+// Each timed light's phase and how far through it it is, once the city has started over.
+fn timings(take world: World) -> List<(Phase, Int)?> {
+  world.obey(:start_over)
+  world.city.junctions.map(junction => {
+    if junction is :timed(signal) { some((signal.phase, signal.green_for())) } else { none }
+  })
+}
+
+test "paint elsewhere doesn't retime a timed light in the next run" {
+  set_time_limit(120s)
+  var world = World()
+  untouched = timings(world)
+  world.obey(:paint(Reach.one.around(0), :sensing))
+  repainted = timings(world)
+  expect repainted.count(timing => timing is not none) == 287
+  expect (every id in 1..grid.junction_count { repainted[id] == untouched[id] })
+
+  for (place, kind) in [(District.northgate, Kind.roundabout), (District.old_town, Kind.timed)] {
+    world.obey(:paint(Reach.district.around(place.junction_at(0, 0)), kind))
+  }
+
+  far = [District.larkfield, :lantern_hill, :millpond].flat_map(place => place.junctions())
+  swapped = timings(world)
+  expect far.count(id => swapped[id] == untouched[id]) == 216
+
+  // They don't all change together.
+  expect Set.of(far.filter_map(id => swapped[id]?.0)).size == 4
+  expect Set.of(far.filter_map(id => swapped[id])).size > 40
 }
