@@ -69,6 +69,14 @@ pub fn City.new(seed: Int, kind_at: fn(JunctionId) -> Kind) -> City {
   City { gridlock: gridlock.find(streets), streets, junctions, rng }
 }
 
+// How a junction begins a run doesn't depend on what's painted anywhere else.
+pub proof fn begins_alike(seed: Int, one: [Kind], other: [Kind], id: JunctionId) {
+  require one.size == grid.junction_count and other.size == grid.junction_count
+  claim if City(seed, at => one[at]) returns city and City(seed, at => other[at]) returns twin {
+    if one[id] == other[id] { city.junctions[id] == twin.junctions[id] }
+  }
+}
+
 // Lights begin at random, so that the timed ones don't all change together.
 fn build(kind: Kind, edit rng: Rng) -> Junction {
   var built = Junction(kind, Phase.all[rng.below(Phase.all.size)])
