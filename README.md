@@ -47,6 +47,8 @@ Neither wait is over ten ticks, which is under two seconds on the clock.
 
 **The same drivers.** The trips that are wanted at a tick, and their routes, depend only on the tick and the traffic level then. Runs that begin alike and are left alone have the same figures, at any pace.
 
+**The same start.** How a junction begins a run doesn't depend on what's painted anywhere else. Each timed light has its own place in the cycle, so they don't all change together.
+
 **The figures** count from 0:00.
 
 - *Trips wanted* always equal the drivers who stayed home, plus the cars out, plus the cars arrived. One that would go nowhere isn't a trip.
@@ -91,6 +93,7 @@ These are **proved** of the simulation, in site/src/rules. A tick is a sixth of 
 These are **proved** of runs and their figures.
 
 - **Runs with the same traffic have the same drivers.** The trips that are wanted at a tick depend only on the tick and its traffic level. That the level is the one you set, and that each car takes the route its driver wanted, are only tested. (rules/city.stet)
+- **A junction begins a run the same way, whatever is painted elsewhere.** That's at 0:00. That a timed light is then just as far through its cycle at 0:40, and that the lights differ from each other, are only tested. (rules/city.stet)
 - **Every trip is accounted for.** After each tick, the trips wanted equal the two counts of drivers who stayed home, plus the cars in the lanes, plus the cars that have parked. Which of the two counts a driver goes in is only tested. (rules/figures.stet, rules/city.stet)
 - **The time per trip** is all the time that cars have been out, divided by the cars that have set out, to the nearest tenth of a second. (the same files)
 - **A run records its city's real counts and time per trip,** every ten seconds up to 60:00, and its clock keeps the city's time. It also records its first layout and traffic, and when each district locked, but that those are right is only tested. Nothing later changes any of these. (world.stet, run.stet)

@@ -28,9 +28,9 @@ test "a slip that's undone in the same pause leaves the figures of a run that wa
   standing = world.run.at(120) else panic("it should have got here")
   figures = standing.figures
   expect [figures.wanted, figures.put_off, figures.shut_in, figures.out, figures.arrived]
-    == [119_956, 153, 45_233, 25_780, 48_790]
-  expect figures.tenths_per_trip() == 297
-  expect standing.first_locks() == [Lock { place: :lantern_hill, at: 97 }]
+    == [119_956, 115, 45_515, 26_106, 48_220]
+  expect figures.tenths_per_trip() == 299
+  expect standing.first_locks() == [Lock { place: :larkfield, at: 106 }]
   expect world.run.change_before(120) == 60
 }
 

@@ -108,3 +108,17 @@ test "paint elsewhere doesn't retime a timed light in the next run" {
   expect Set.of(far.filter_map(id => swapped[id]?.0)).size == 4
   expect Set.of(far.filter_map(id => swapped[id])).size > 40
 }
+
+test "left alone, the city does what README.md opens by saying" {
+  set_time_limit(4m)
+  var world = World()
+  speeds =
+    Kind.all.map(kind => world.census.at_kind(kind).speed() else panic("it should have cars"))
+  expect 17_000 < world.city.figures.out < 19_000
+  expect speeds[Int(Kind.roundabout)] == speeds.max()
+
+  while world.run.locks.size < 8 { world.tick() }
+  kinds = world.run.locks.map(lock => world.city.junctions[lock.place.junction_at(0, 0)].kind())
+  expect kinds == List.filled(4, Kind.timed) + List.filled(4, Kind.roundabout)
+  expect world.run.locks[3].at <= 150
+}

@@ -116,8 +116,8 @@ test "a run with an undone slip has the figures of one that was left alone, but 
   play_until(tab, "2:00")
   tab.click("Compare runs")
   row = tab.texts(css(".runs tbody tr"))[0]
-  expect row.starts_with("This run waves changed at 1:00 119,956 153 45,233 25,780 48,790 29.7 s")
-  expect row.ends_with("Lantern Hill at 1:37")
+  expect row.starts_with("This run waves changed at 1:00 119,956 115 45,515 26,106 48,220 29.9 s")
+  expect row.ends_with("Larkfield at 1:46")
 }
 
 test "a reload, starting over and running again keep the paint, and leave nothing to undo" {

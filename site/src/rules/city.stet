@@ -62,11 +62,11 @@ spec fn has_best_phase(junction: Junction, streets: Streets, id: JunctionId) -> 
 
 pub fn City.new(seed: Int, kind_at: fn(JunctionId) -> Kind) -> City {
   claim every id: JunctionId { has_best_phase(result.junctions[id], result.streets, id) }
+  claim every id: JunctionId { result.junctions[id] == build(seed, id, kind_at(id)) }
 
   streets = Streets()
-  var rng = random.new(seed)
-  junctions = List.filled_by(grid.junction_count, id => build(kind_at(id), edit rng))
-  City { gridlock: gridlock.find(streets), streets, junctions, rng }
+  junctions = List.filled_by(grid.junction_count, id => build(seed, id, kind_at(id)))
+  City { gridlock: gridlock.find(streets), streets, junctions, rng: random.new(seed) }
 }
 
 // How a junction begins a run doesn't depend on what's painted anywhere else.
@@ -77,8 +77,10 @@ pub proof fn begins_alike(seed: Int, one: [Kind], other: [Kind], id: JunctionId)
   }
 }
 
-// Lights begin at random, so that the timed ones don't all change together.
-fn build(kind: Kind, edit rng: Rng) -> Junction {
+// Lights begin at random, so that the timed ones don't all change together. Each junction has its
+// own random numbers.
+fn build(seed: Int, id: JunctionId, kind: Kind) -> Junction {
+  var rng = random.stream(seed, id)
   var built = Junction(kind, Phase.all[rng.below(Phase.all.size)])
   if edit built is :timed(signal) {
     for _ in 0..rng.below(cycle_ticks) { signal.cycle() }
