@@ -2,7 +2,7 @@ import test_tabs { BrowserTab, css, role, wait }
 import ../made_up { crowded_logbook, logbook_of, steady_run }
 import ../painting { Painting }
 import ../run { Lock, Setup }
-import ./visits { map, open_city, open_with_runs, play_until, time_shown }
+import ./visits { counts, map, open_city, open_with_runs, play_until, point_in, time_shown }
 
 with test_tabs
 
@@ -107,6 +107,71 @@ test "running again brings back a run's first layout and traffic, and repeats it
   wait(500ms)
   tab.click("Compare runs")
   expect pictured(tab, 2) == [288, 288, 288]
+}
+
+fn is_asking(tab: BrowserTab) -> Bool {
+  tab.texts(css("dialog")).any(text => text.contains("paint will be lost"))
+}
+
+// It leaves no time for a frame.
+fn paint_northgate(tab: BrowserTab, paint: Str) {
+  for target in ["District", paint] { tab.click(target) }
+  point_in(tab, :northgate)
+  tab.pointer_down()
+  tab.pointer_up()
+}
+
+test "running again asks before it loses paint, and Escape changes nothing" {
+  set_time_limit(8m)
+  tab = open_city()
+  play_until(tab, "0:50")
+  tab.click("Start over")
+  wait(250ms)
+  play_until(tab, "0:50")
+  paint_northgate(tab, "Sensing lights")
+  wait(250ms)
+  for target in ["Compare runs", "Run again: run 1"] { tab.click(target) }
+  expect is_asking(tab)
+
+  tab.press("escape")
+  expect counts(tab) == [216, 360, 288] and not is_asking(tab)
+  expect time_shown(tab) == "0:50" and names(tab) == ["Run 1", "This run"]
+  expect tab.is_focused("Run again: run 1")
+  for target in ["Close", "Undo"] { tab.click(target) }
+  expect counts(tab) == [288, 288, 288]
+
+  paint_northgate(tab, "Sensing lights")
+  wait(250ms)
+  tab.click("Compare runs")
+  tab.press_in("Run again: run 1", "enter")
+  tab_to(tab, "Run again anyway")
+  tab.press("enter")
+  expect counts(tab) == [288, 288, 288] and not is_asking(tab)
+  expect time_shown(tab) == "0:40" and names(tab) == ["Run 1", "Run 2", "This run"]
+}
+
+test "running again only asks about a run's first layout while that run is too short to keep" {
+  set_time_limit(8m)
+  tab = open_city()
+  play_until(tab, "0:50")
+  tab.click("Start over")
+  wait(250ms)
+  for target in ["Compare runs", "Run again: run 1"] { tab.click(target) }
+  wait(250ms)
+  expect not is_asking(tab)
+
+  tab.click("Close")
+  paint_northgate(tab, "Sensing lights")
+  tab.click("Start over")
+  wait(250ms)
+  for target in ["Compare runs", "Run again: run 1"] { tab.click(target) }
+  expect is_asking(tab)
+
+  for target in ["Cancel", "Close"] { tab.click(target) }
+  play_until(tab, "0:50")
+  for target in ["Compare runs", "Run again: run 1"] { tab.click(target) }
+  expect counts(tab) == [288, 288, 288] and not is_asking(tab)
+  expect names(tab) == ["Run 1", "Run 2", "This run"] and pictured(tab, 2) == [216, 360, 288]
 }
 
 test "kept runs outlast a reload, and a tab that only saved its paint has none" {

@@ -1,9 +1,7 @@
-import json
 import test_tabs { BrowserTab, css, open_blank_tab, wait }
 import ../painting { Painting }
 import ../rules/district { District }
-import ../scene/layout
-import ./visits { kind_shown, look, map, open_city, play_until, point_on_map }
+import ./visits { counts, kind_shown, look, map, open_city, painted, play_until, point_in }
 
 with test_tabs
 
@@ -11,22 +9,6 @@ fn open_paused() -> BrowserTab {
   tab = open_city()
   tab.click("Pause")
   tab
-}
-
-// The paint that would outlast a reload, once the next frame has carried out the orders.
-fn painted(tab: BrowserTab) -> Painting {
-  wait(250ms)
-  json.decode<Painting>(tab.stored(:tab, "painting") else return Painting.first())
-}
-
-// How many junctions are timed, sensing and roundabouts.
-fn counts(tab: BrowserTab) -> List<Int> {
-  kinds = painted(tab).kinds
-  Kind.all.map(kind => kinds.count(each => each == kind))
-}
-
-fn point_in(tab: BrowserTab, place: District) {
-  point_on_map(tab, layout.center_of(place.junction_at(4, 4)))
 }
 
 fn drag(tab: BrowserTab, reach: Reach, kind: Kind, places: [District]) {

@@ -3,7 +3,10 @@ import json
 import shading { Vec2, vec2 }
 import test_tabs { BrowserTab, TestColor, css, open_blank_tab, wait }
 import ../logbook { Logbook }
+import ../painting { Painting }
+import ../rules/district { District }
 import ../rules/junction { Kind }
+import ../scene/layout
 import ../world { World }
 
 pub const map = css("#map")
@@ -62,6 +65,22 @@ pub fn kind_shown(tab: BrowserTab, column: F32, row: F32) -> Kind? {
 
 pub fn point_on_map(tab: BrowserTab, at: Vec2) {
   tab.point_at(map, F64(at.x + 15) * 2, F64(at.y + 15) * 2)
+}
+
+// The paint that would outlast a reload, once the next frame has carried out the orders.
+pub fn painted(tab: BrowserTab) -> Painting {
+  wait(250ms)
+  json.decode<Painting>(tab.stored(:tab, "painting") else return Painting.first())
+}
+
+// How many junctions are timed, sensing and roundabouts.
+pub fn counts(tab: BrowserTab) -> List<Int> {
+  kinds = painted(tab).kinds
+  Kind.all.map(kind => kinds.count(each => each == kind))
+}
+
+pub fn point_in(tab: BrowserTab, place: District) {
+  point_on_map(tab, layout.center_of(place.junction_at(4, 4)))
 }
 
 // Pauses the page, and returns a world that's at the same moment. It has the same seed, so the
