@@ -2,7 +2,9 @@ import test_tabs { BrowserTab, css, role, wait }
 import ../made_up { crowded_logbook, logbook_of, steady_run }
 import ../painting { Painting }
 import ../run { Lock, Setup }
-import ./visits { counts, map, open_city, open_with_runs, play_until, point_in, time_shown }
+import ./visits {
+  counts, is_asking, map, open_city, open_with_runs, play_until, point_in, time_shown,
+}
 
 with test_tabs
 
@@ -107,10 +109,6 @@ test "running again brings back a run's first layout and traffic, and repeats it
   wait(500ms)
   tab.click("Compare runs")
   expect pictured(tab, 2) == [288, 288, 288]
-}
-
-fn is_asking(tab: BrowserTab) -> Bool {
-  tab.texts(css("dialog")).any(text => text.contains("paint will be lost"))
 }
 
 // It leaves no time for a frame.

@@ -35,6 +35,10 @@ pub fn open_with_runs(book: Logbook) -> BrowserTab {
   tab
 }
 
+pub fn is_asking(tab: BrowserTab) -> Bool {
+  tab.texts(css("dialog")).any(text => text.contains("paint will be lost"))
+}
+
 pub fn time_shown(tab: BrowserTab) -> Text { tab.texts(css("#clock"))[0] }
 
 // Leaves the page paused at that time.
