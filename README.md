@@ -56,7 +56,9 @@ Neither wait is over ten ticks, which is under two seconds on the clock.
 - *Time per trip* is all the time that cars have spent on the streets, even those still out, divided by the cars that have set out. It's a dash if none has.
 - The district that *locked first* is named with its time, and so are all that tie with it.
 
-**Kept runs.** "Start over" keeps the run that it ends, if that reached 0:50. The latest five are kept, and outlast a reload. A kept run's figures and its number never change, and no number is used twice in a tab. "Run again" starts over with the layout and the traffic setting that a run began with. So it replaces your paint, and keeps the run that it ends.
+**Kept runs.** "Start over" keeps the run that it ends, if that reached 0:50. The latest five are kept, and outlast a reload. A kept run's figures and its number never change, and no number is used twice in a tab.
+
+**"Run again"** starts over with the layout and the traffic setting that a run began with. So it replaces your paint, and keeps the run that it ends. It asks first, unless the city's present layout is the one asked for, or is the first layout of a run that's kept afterwards. That can be the run that it ends, but not one that this pushes out. Saying no, or Escape, changes nothing.
 
 **Side by side.** All the figures are for one time, which you pick in steps of ten seconds, from 0:40 up to the longest run's time, or 60:00 at most. It opens at the latest step that every run has reached. A run that hasn't reached that time says how far it got. Where two or more have figures, the most arrived and the least time per trip are highlighted. Ties are too, and two times tie if they read the same to one decimal.
 
@@ -98,6 +100,7 @@ These are **proved** of runs and their figures.
 - **The time per trip** is all the time that cars have been out, divided by the cars that have set out, to the nearest tenth of a second. (the same files)
 - **A run records its city's real counts and time per trip,** every ten seconds up to 60:00, and its clock keeps the city's time. It also records its first layout and traffic, and when each district locked, but that those are right is only tested. Nothing later changes any of these. (world.stet, run.stet)
 - **A run is kept, unchanged, if it reached 0:50, and not otherwise.** It pushes out the oldest only when there are five. "Forget" drops one run and no other. A number never comes to stand for a different run. That's proved of the list of kept runs. That the page's buttons use the list rightly, and that it outlasts a reload, are only tested. (logbook.stet)
+- **Nothing on the page orders "Run again" without a yes, or a check that finds the layout safe.** That the check is right, and so asks just when it should, is only tested. (app.stet)
 - **The comparison finds the right times to open at and to end at.** Those are the latest ten-second steps that the shortest run and the longest have reached, up to 60:00. (comparison.stet)
 
 These are **proved** of Undo.
@@ -120,7 +123,7 @@ These are **only tested.**
 - The picture and the page show the simulation. Each car is sent to the GPU once. Tests with a GPU look for cars, lights, roofs, islands, the brush and a ride's route, and read the page's figures and its chart.
 - The keys paint and watch the same junctions as a mouse. Paint outlasts a reload, and both paint and cars outlast a lost GPU.
 - Undo works by button, keys and finger, and is disabled just when there's nothing to take back. Its shortcut ends a mouse's drag. A slip that's undone in the same pause leaves the figures alone, in a run with no other paint. The button is in view on a laptop and a phone.
-- "Run again" brings back a run's layout and traffic, and repeats its figures at any pace.
+- "Run again" brings back a run's layout and traffic, and repeats its figures at any pace. It asks exactly when the present layout would be gone, even if the paint is newer than the last frame.
 - A district's time is that of its first ring, and all that tie for first are named. Nobody is put off by the news before the first ring. A run's first change is noted, and only a real one.
 - The right figures are highlighted. The comparison's table, pictures and chart are read back, and it works by keyboard. No text in it covers other text on a laptop or a phone, and nor do the labels of twelve locked districts.
 

@@ -1,9 +1,12 @@
 // The page. rules/ has the traffic, scene/ draws it, and page/ has the controls around it.
+import widgets/dialog
 import widgets/toasts
 import widgets/tooltips
 import ./page/city_map { CityMap, MapKey }
 import ./page/close_up { CloseUp }
+import ./page/controls
 import ./page/dials { Dials }
+import ./page/kept_runs
 import ./page/keys
 import ./page/scoreboard { Scoreboard }
 import ./page/toolbar { Toolbar }
@@ -31,6 +34,13 @@ claim never uses Signal.hold except [City.restore]
 claim never uses Circle.hold except [City.restore]
 claim never uses City.new except [World.new, World.obey]
 
+// Nothing on the page orders a run again without either a yes, or a check that no layout is lost.
+claim before controls.send(order) {
+  if order is :run_again(setup) {
+    kept_runs.is_layout_safe(next: setup.painting) returned true or dialog.confirm returned true
+  }
+}
+
 view Page() {
   <main class="dark" on.keydown={keys.press(event)}>
     <header>
@@ -41,6 +51,7 @@ view Page() {
     </header>
     <div class="stage"><Toolbar/><CityMap/><MapKey/></div>
     <aside><Dials/><Scoreboard/><CloseUp/></aside>
+    <dialog.ConfirmDialog/>
     <toasts.ToastList/>
     <tooltips.Tooltips/>
   </main>

@@ -1,5 +1,6 @@
 // The runs that have been kept.
 import json { Json }
+import ./painting { Painting }
 import ./run { Run }
 
 const most_runs = 5
@@ -36,6 +37,13 @@ pub fn Logbook.keep(edit self, run: Run) {
   if @runs.size == most_runs { _ = @runs.remove(0) }
   @runs.push(KeptRun { number: @next_number, run })
   @next_number += 1
+}
+
+// Whether this is the first layout of a run that would be kept, once the current one had ended.
+pub fn Logbook.would_have(self, layout: Painting, current: Run) -> Bool {
+  var after = copy self
+  after.keep(current)
+  after.runs.any(kept => kept.run.setup.painting == layout)
 }
 
 pub fn Logbook.forget(edit self, number: Size) {

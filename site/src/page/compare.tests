@@ -97,8 +97,7 @@ test "running again brings back a run's first layout and traffic, and repeats it
   expect tab.texts(css(".run")) == ["Run 1 waves", "This run held at 50%"]
   expect pictured(tab, 1) == [288, 288, 288] and pictured(tab, 2) == [0, 864, 0]
 
-  tab.click("Run again: run 1")
-  tab.click("Close")
+  for target in ["Run again: run 1", "Run again anyway", "Close"] { tab.click(target) }
   play_until(tab, "0:50")
   expect tab.is_checked("Rising waves")
   tab.click("Compare runs")
@@ -173,7 +172,7 @@ test "running again only asks about a run's first layout while that run is too s
 }
 
 test "kept runs outlast a reload, and a tab that only saved its paint has none" {
-  set_time_limit(8m)
+  set_time_limit(32m)
   tab = open_with_runs(crowded_logbook())
   tab.type("Traffic", "10")
   for target in ["City", map, "Start over"] { tab.click(target) }

@@ -1,6 +1,7 @@
 // What the viewer has chosen, and what their pointer and keys are doing on the map.
 import shading { Vec2, vec2 }
 import extra/gestures { Motion }
+import widgets/dialog
 import widgets/shortcuts
 import ../brush { Patch, Reach }
 import ../camera { Camera }
@@ -12,6 +13,7 @@ import ../rules/trips { Traffic }
 import ../run { Setup }
 import ../scene/layout
 import ../world { Order }
+import ./kept_runs
 import ./readings
 
 pub table Pace | title: Str | factor: F64 {
@@ -63,7 +65,20 @@ pub fn hold_traffic(level: Traffic?) {
   send(:hold_traffic(level))
 }
 
-pub fn run_again(setup: Setup) {
+pub action run_again(setup: Setup) {
+  restart if running
+
+  // An order that's waiting for the next frame may yet change the layout, or the kept runs.
+  await until @orders.is_empty()
+  may_go_on = kept_runs.is_layout_safe(setup.painting)
+    or await dialog.confirm(
+      "Replace your paint?",
+      detail: "No kept run will have the city's present layout, so this paint will be lost.",
+      accept: "Run again anyway",
+      is_destructive: true,
+    )
+  if not may_go_on { return }
+
   @held_traffic = setup.held_traffic
   send(:run_again(setup))
 }

@@ -10,6 +10,7 @@ import ../world { Sample, World }
 
 pub var census = Census.empty()
 pub var run = Run(Setup { painting: Painting.first() })
+pub var layout = Painting.first()
 pub var history: List<Sample> = []
 pub var inspection: Inspection? = none
 pub var can_undo = false
@@ -36,6 +37,7 @@ pub fn read(world: World) {
   if @census != world.census { @census = world.census }
   if @run != world.run { @run = world.run }
   if @history != world.history { @history = world.history }
+  @layout = Painting.of(world.city)
   @can_undo = not world.strokes.latest.is_empty()
   @wave = rush_hour.traffic_at(world.city.ticks)
 }

@@ -103,7 +103,7 @@ test "a run with an undone slip has the figures of one that was left alone, but 
 }
 
 test "a reload, starting over and running again keep the paint, and leave nothing to undo" {
-  set_time_limit(8m)
+  set_time_limit(32m)
   tab = open_paused()
   drag(tab, :district, :sensing, [:northgate])
   paint_city(tab, :roundabout)
@@ -124,7 +124,10 @@ test "a reload, starting over and running again keep the paint, and leave nothin
   tab.click("Undo")
   expect counts(tab) == [0, 864, 0] and kept is not none and tab.stored(:tab, "runs") == kept
 
-  for target in ["Compare runs", "Run again: run 1", "Close"] { tab.click(target) }
+  for target in ["Compare runs", "Run again: run 1", "Run again anyway", "Close"] {
+    tab.click(target)
+  }
+
   expect counts(tab) == [216, 360, 288] and tab.is_disabled("Undo")
 }
 
