@@ -66,6 +66,19 @@ test "every figure is for the chosen time, and a run that fell short of it says 
   expect title(tab) == "Runs at 0:40"
 }
 
+test "it says when a driver gives up, and doesn't call that a jam" {
+  set_time_limit(8m)
+  tab = open_city()
+  tab.click("Compare runs")
+  expect tab.texts(css(".runs thead th"))[3] == "Stayed home: gave up at the driveway"
+  for words in [
+    "is full, or if another car is still on its way into it",
+    "a quicker layout can have fewer arrived",
+  ] {
+    expect tab.texts(css(".compare > p")).any(text => text.contains(words))
+  }
+}
+
 test "it opens at a step that the current run has reached, and stays there as the city goes on" {
   set_time_limit(8m)
   tab = open_with_runs(logbook_of([187, 65].map(seconds => steady_run(seconds))))
