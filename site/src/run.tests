@@ -37,6 +37,19 @@ test "runs at one level want the same trips however they're painted, and account
   expect [60, 70].map(step => worlds[3].run.change_before(step)) == [none, 60]
 }
 
+test "in light traffic a quicker layout has fewer arrived, since more of its drivers give up" {
+  set_time_limit(4m)
+  var round = all_of(:roundabout, 25), timed = all_of(:timed, 25)
+  play_until(edit round, 300)
+  play_until(edit timed, 300)
+  (quick, slow) = (round.city.figures, timed.city.figures)
+  expect [quick.wanted, quick.put_off, quick.shut_in, quick.out, quick.arrived]
+    == [76_326, 0, 13_972, 3550, 58_804]
+  expect quick.tenths_per_trip() == 166 and slow.tenths_per_trip() is some(tenths) and tenths > 250
+  expect slow.arrived > quick.arrived and slow.shut_in < quick.shut_in
+  expect round.run.locks.is_empty() and timed.run.locks.is_empty()
+}
+
 test "running again repeats a run until it was changed, at any pace" {
   set_time_limit(120s)
   var world = World()

@@ -57,6 +57,10 @@ pub fn Streets.set_out(edit self, take route: Route) -> Bool {
   proved require joins_up(route)
   spec first = old route[0]
   claim result == (old @lanes)[first].can_take(entry_spot(:driveway))
+
+  // The comparison tells the viewer this. A car that's behind spot 10 is still on its way in.
+  spec ahead = (old @lanes)[first].cars
+  claim (not result) == (ahead.size == 10 or any car in ahead { car.spot > 10 })
   claim every id in 0..grid.lane_count {
     if result and id == first {
       @lanes[id].cars
