@@ -52,7 +52,8 @@ Neither wait is over ten ticks, which is under two seconds on the clock.
 **The figures** count from 0:00.
 
 - *Trips wanted* always equal the drivers who stayed home, plus the cars out, plus the cars arrived. One that would go nowhere isn't a trip.
-- A driver who *stays home* was put off by the news, or else couldn't leave the driveway. Neither tries again.
+- A driver who *stays home* was put off by the news, or else gave up at the driveway. Neither tries again.
+- A driver *gives up at the driveway* if the lane that they need is full, or if another car is still on its way into it, from the junction behind or from another driveway. That takes no jam, and happens even in light traffic. So a quicker layout can have fewer arrived. Held at 25%, a city of roundabouts has shorter trips than one of timed lights, but more of its drivers give up, and at 5:00 the timed lights are highlighted for the most arrived.
 - *Time per trip* is all the time that cars have spent on the streets, even those still out, divided by the cars that have set out. It's a dash if none has.
 - The district that *locked first* is named with its time, and so are all that tie with it.
 
@@ -70,7 +71,7 @@ A run says "changed at 2:15" if that's when its paint or its traffic setting was
 - **A sensing light counts cars that are about to park,** though they need no green.
 - **One full lane makes a block full,** for the cars that need that lane. So other cars can still drive along a block that's outlined in red.
 - **Drivers hear the traffic news,** and that decides how much locks solid. A district is only called "locked" if a ring passes through it, however much of it is stuck.
-- **A car doesn't give way as it leaves a driveway.** It only needs room in its own lane, so now and then one is drawn through another as it fades in.
+- **A car that leaves a driveway only looks at its own lane.** So now and then one is drawn through another as it fades in.
 - **The comparison hides the toasts about rings** while it's open, since they would cover its figures.
 - **Paint belongs to its tab,** as kept runs do. Closing the tab loses both.
 - **The shortcut for Undo is off while the comparison is open,** as the other shortcuts are.
@@ -97,6 +98,7 @@ These are **proved** of runs and their figures.
 - **Runs with the same traffic have the same drivers.** The trips that are wanted at a tick depend only on the tick and its traffic level. That the level is the one you set, and that each car takes the route its driver wanted, are only tested. (rules/city.stet)
 - **A junction begins a run the same way, whatever is painted elsewhere.** That's at 0:00. That a timed light is then just as far through its cycle at 0:40, and that the lights differ from each other, are only tested. (rules/city.stet)
 - **Every trip is accounted for.** After each tick, the trips wanted equal the two counts of drivers who stayed home, plus the cars in the lanes, plus the cars that have parked. Which of the two counts a driver goes in is only tested. (rules/figures.stet, rules/city.stet)
+- **A car fails to leave its driveway just when its lane is full, or has a car on its way in** with more than a tick to go. (rules/streets.stet)
 - **The time per trip** is all the time that cars have been out, divided by the cars that have set out, to the nearest tenth of a second. (the same files)
 - **A run records its city's real counts and time per trip,** every ten seconds up to 60:00, and its clock keeps the city's time. It also records its first layout and traffic, and when each district locked, but that those are right is only tested. Nothing later changes any of these. (world.stet, run.stet)
 - **A run is kept, unchanged, if it reached 0:50, and not otherwise.** It pushes out the oldest only when there are five. "Forget" drops one run and no other. A number never comes to stand for a different run. That's proved of the list of kept runs. That the page's buttons use the list rightly, and that it outlasts a reload, are only tested. (logbook.stet)

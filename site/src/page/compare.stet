@@ -49,6 +49,11 @@ view Comparison(on.close) {
       " and "
       <span class="roundabout">"roundabouts"</span> "."
     </p>
+    <p class="muted">
+      "A driver gives up at the driveway if the lane that they need is full, or if another car is "
+      "still on its way into it, which happens even in light traffic. They don't wait or try again, "
+      "so a quicker layout can have fewer arrived."
+    </p>
     <ArrivalsChart entries={@entries} chosen={@step} end={@farthest}/>
   </dialog.Dialog>
 }

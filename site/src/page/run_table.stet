@@ -38,7 +38,7 @@ const columns = [
   column("name", "Run", sortable: false),
   figure_column("wanted", "Trips wanted"),
   figure_column("put_off", "Stayed home: heard the news"),
-  figure_column("shut_in", "Stayed home: driveway blocked"),
+  figure_column("shut_in", "Stayed home: gave up at the driveway"),
   figure_column("out", "Cars out"),
   figure_column("arrived", "Arrived"),
   figure_column("trip_time", "Time per trip"),

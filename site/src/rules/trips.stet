@@ -36,8 +36,8 @@ pub fn wanted_at(tick: Size, traffic: Traffic) -> List<Trip> {
   wanted
 }
 
-// What came of one tick's trips. Drivers are `put_off` by the news, or `shut_in` by a lane that has
-// no room at their driveway.
+// What came of one tick's trips. Drivers are `put_off` by the news, or `shut_in` at their driveway
+// by a lane that's full or has a car on its way in.
 pub data Turnout { wanted: Size = 0, put_off: Size = 0, shut_in: Size = 0, set_out: Size = 0 }
   where wanted == put_off + shut_in + set_out
 
