@@ -2,7 +2,7 @@ import random
 import ./brush { Reach }
 import ./painting { Painting }
 import ./rules/district { District }
-import ./run { Lock }
+import ./run { Lock, Standing }
 import ./world { World }
 
 const whole_city = Reach.city.around(0)
@@ -32,6 +32,28 @@ test "a slip that's undone in the same pause leaves the figures of a run that wa
   expect figures.tenths_per_trip() == 299
   expect standing.first_locks() == [Lock { place: :larkfield, at: 106 }]
   expect world.run.change_before(120) == 60
+}
+
+// The run at 2:00, after Old Town got timed lights at 1:00.
+fn old_town_run(slip_at: Int?) -> Standing? {
+  var world = World()
+  if slip_at is some(seconds) {
+    play_until(edit world, seconds)
+    dab(edit world, :city, 0, :roundabout)
+    world.obey(:undo)
+  }
+
+  play_until(edit world, 60)
+  dab(edit world, :district, District.old_town.junction_at(0, 0), :timed)
+  play_until(edit world, 120)
+  world.run.at(120)
+}
+
+test "a slip that's undone in the same pause leaves the figures alone, even with paint after it" {
+  set_time_limit(4m)
+  without = old_town_run(none)
+  expect without?.figures.wanted == 119_956
+  for seconds in [60, 50] { expect old_town_run(seconds) == without }
 }
 
 test "a junction that one stroke paints twice comes back as the stroke first found it" {
