@@ -35,13 +35,9 @@ pub type City {
   // The figures count the cars that are really there.
   claim @figures.out == @streets.lanes.sum(lane => lane.cars.size)
   claim @figures.arrived == @streets.parked
-  claim every method except [step] {
-    identical(@streets, old @streets)
-      and identical(@gridlock, old @gridlock)
-      and @figures == old @figures
-      and @ticks == old @ticks
-      and @last_greens == old @last_greens
-  }
+  // Between ticks only junctions change, so once they're back as they were, a slip has left no
+  // trace.
+  claim every method except [step] { identical(self, City { ..old self, junctions: @junctions }) }
   // Between ticks, a junction only changes by being replaced with one that begins well, or by being
   // brought back, which has its own claims.
   claim every method except [step, restore] {

@@ -85,6 +85,34 @@ test "junctions that come back before the next tick are exactly as they were" {
   expect city.junctions == before.junctions and city.streets == before.streets
 }
 
+test "a painted junction begins the same, whatever was painted or brought back elsewhere" {
+  set_time_limit(120s)
+  var rng = random.new(each(1, 2, 3)), plain = mixed_city()
+  run(edit plain, 100, 20)
+  var busy = copy plain
+  slip(edit busy, Kind.all[rng.below(3)], (edit _) => {})
+
+  var ids = List.filled_by(grid.junction_count, id => id)
+  rng.shuffle(edit ids)
+  for pair in ids.chunks(2) {
+    (id, other, kind) = (pair[0], pair[1], Kind.all[rng.below(3)])
+    if busy.paint(other, Kind.all[rng.below(3)]) is some(replaced) and rng.chance(0.5) {
+      busy.restore(other, replaced)
+    }
+
+    plain.paint(id, kind)
+    busy.paint(id, kind)
+    expect busy.junctions[id] == plain.junctions[id]
+  }
+}
+
+test "timed lights that are painted together don't all change together" {
+  var city = City(1, _ => :roundabout)
+  block = District.foundry.junctions()
+  for id in block { city.paint(id, :timed) }
+  expect Set.of(block.map(id => city.junctions[id].signal()?.phase)).size == 4
+}
+
 test "a light comes back just as far through its phase, and waits only for what's in its way" {
   set_time_limit(120s)
   var city = City(1, _ => :timed)
