@@ -32,7 +32,7 @@ Drivers never change their routes. But they hear the traffic news before they le
 
 Undo takes back the latest stroke, and so on through the latest twenty, at any pace and however old they are. It also ends a drag, which then neither paints nor moves the map. If that drag hasn't yet changed anything, the stroke before it is taken back. With nothing to take back, Undo does nothing. There's no Redo. "Start over", "Run again" and a reload leave nothing to undo, and the paint that outlasts a reload is as Undo left it.
 
-**Each junction comes back as it was when the stroke reached it:** the same kind, and for a light the same phase, just as far through it. Other junctions, the cars, the clock, the traffic setting and the kept runs are left alone. So a slip that's made and undone in one pause has no effect on the figures, though it still counts for "changed at".
+**Each junction comes back as it was when the stroke reached it:** the same kind, and for a light the same phase, just as far through it. Other junctions, the cars, the clock, the traffic setting and the kept runs are left alone. So a slip that's made and undone in one pause has no effect on the figures, whatever is painted before or after it, though it still counts for "changed at".
 
 **It carries on at once, unless that would send cars into each other.** If the city has played on, the slip may have let cars in, and the rules that keep them apart come first.
 
@@ -47,7 +47,7 @@ Neither wait is over ten ticks, which is under two seconds on the clock.
 
 **The same drivers.** The trips that are wanted at a tick, and their routes, depend only on the tick and the traffic level then. Runs that begin alike and are left alone have the same figures, at any pace.
 
-**The same start.** How a junction begins a run doesn't depend on what's painted anywhere else. Each timed light has its own place in the cycle, so they don't all change together.
+**The same start.** Painting or undoing at one junction never changes how another begins, in this run or the next, except by way of the cars. Each timed light has its own place in the cycle, so they don't all change together.
 
 **The figures** count from 0:00.
 
@@ -108,7 +108,7 @@ These are **proved** of runs and their figures.
 These are **proved** of Undo.
 
 - **Undo brings back exactly the layout from before the stroke,** however many ticks have passed. "Start over" and "Run again" leave nothing to undo. Where a stroke begins and ends, and that all of the latest twenty are still there to undo, are only tested. (strokes.stet, world.stet)
-- **A light comes back just as far through the same phase,** and if no tick has passed, a junction comes back the same in every way. No other junction changes. It isn't proved that the run then goes on as if there had been no slip, and after more paint it doesn't (see REVIEWS.md). (strokes.stet, rules/city.stet)
+- **A light comes back just as far through the same phase,** and if no tick has passed, a junction comes back the same in every way. No other junction changes, and neither paint nor Undo changes anything else in the city. That the run then has the figures of one with no slip is only tested. (strokes.stet, rules/city.stet)
 - **Undo never moves, adds or removes a car.** It leaves the clock, the traffic setting and the run's record alone, and ends no run. That the page then leaves the kept runs alone is only tested. (world.stet)
 - **A junction that comes back waits for what's in its way.** If the city has played on, a light lets no car in until any cars going round there have left, and three ticks have passed since another phase's green. A roundabout that was gone for over ten ticks lets none in until the junction is empty. It's only tested that they wait no longer than that, and that a roundabout that comes back sooner gives way to the cars on it. (rules/city.stet, rules/junction.stet)
 
@@ -124,7 +124,7 @@ These are **only tested.**
 - The middles of cars in a junction stay a car's width apart, even when it's repainted or brought back by Undo. That leaves out cars that are fading in or out at a driveway, which can overlap others on the screen.
 - The picture and the page show the simulation. Each car is sent to the GPU once. Tests with a GPU look for cars, lights, roofs, islands, the brush and a ride's route, and read the page's figures and its chart.
 - The keys paint and watch the same junctions as a mouse. Paint outlasts a reload, and both paint and cars outlast a lost GPU.
-- Undo works by button, keys and finger, and is disabled just when there's nothing to take back. Its shortcut ends a mouse's drag. A slip that's undone in the same pause leaves the figures alone, in a run with no other paint. The button is in view on a laptop and a phone.
+- Undo works by button, keys and finger, and is disabled just when there's nothing to take back. Its shortcut ends a mouse's drag. A slip that's undone in the same pause leaves the figures alone, with other paint or without. A freshly painted junction begins the same, whatever was painted or undone elsewhere. The button is in view on a laptop and a phone.
 - "Run again" brings back a run's layout and traffic, and repeats its figures at any pace. It asks exactly when the present layout would be gone, even if the paint is newer than the last frame.
 - A district's time is that of its first ring, and all that tie for first are named. Nobody is put off by the news before the first ring. A run's first change is noted, and only a real one.
 - The right figures are highlighted. The comparison's table, pictures and chart are read back, and it works by keyboard. No text in it covers other text on a laptop or a phone, and nor do the labels of twelve locked districts.

@@ -1,5 +1,5 @@
 // The whole simulation, which goes forward a tick at a time.
-import random { Rng }
+import random
 import ./car { Car, Passage, is_same_car }
 import ./figures { Figures }
 import ./grid { JunctionId, LaneId }
@@ -29,7 +29,7 @@ pub type City {
   pub readonly figures: Figures = Figures(),
   pub readonly ticks: Size = 0,
   last_greens: List<Green?> = List.filled(grid.junction_count, none),
-  rng: Rng,
+  seed: Int,
 } where junctions.size == grid.junction_count and last_greens.size == grid.junction_count
   claim every ring in @gridlock.rings { is_ring(@streets, ring) }
   // The figures count the cars that are really there.
@@ -62,7 +62,7 @@ pub fn City.new(seed: Int, kind_at: fn(JunctionId) -> Kind) -> City {
 
   streets = Streets()
   junctions = List.filled_by(grid.junction_count, id => build(seed, id, kind_at(id)))
-  City { gridlock: gridlock.find(streets), streets, junctions, rng: random.new(seed) }
+  City { gridlock: gridlock.find(streets), streets, junctions, seed }
 }
 
 // How a junction begins a run doesn't depend on what's painted anywhere else.
@@ -107,7 +107,8 @@ pub fn City.paint(edit self, id: JunctionId, kind: Kind) -> ignorable Replaced? 
   }
 
   if @junctions[id].kind() == kind { return none }
-  drawn = Phase.all[@rng.below(Phase.all.size)]
+  var rng = random.stream(@seed, id)
+  drawn = Phase.all[rng.below(Phase.all.size)]
   first_phase = if kind == :sensing { sensing.best_phase(@streets, id, drawn) } else { drawn }
   Replaced {
     junction: replace(edit @junctions[id], Junction.rebuilt(kind, first_phase)),
