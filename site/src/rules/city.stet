@@ -280,6 +280,12 @@ pub fn City.step(edit self, traffic: Traffic) {
       done < id and @junctions[done] == junction
     }
 
+    invariant if id == 0 {
+      last park_arrivals(left) returned _ and identical(left, @streets)
+    } else {
+      last Junction.step(_, left, _) returned _ and identical(left, @streets)
+    }
+
     invariant every from: LaneId {
       if grid.junction_of(from) < id {
         stops_at_light(old @streets, @streets, @junctions, from)
