@@ -12,8 +12,9 @@ import ../world { World }
 pub const map = css("#map")
 
 // The GPU is slow in a test, so it only draws for `look`.
-pub fn open_city(browser: Str = "tab") -> BrowserTab {
+pub fn open_city(browser: Str = "tab", has_touch: Bool = false) -> BrowserTab {
   tab = open_blank_tab(browser: browser)
+  if has_touch { tab.add_touch_screen() }
   tab.add_gpu()
   tab.set_frame_rate(4)
   tab.set_gpu_drawing(false)
