@@ -1,4 +1,5 @@
 import test_tabs { BoundingBox, BrowserTab, becomes_true, css, wait }
+import ../brush { Reach }
 import ../painting { Painting }
 import ../rules/junction { Kind }
 import ./toolbar
@@ -89,4 +90,109 @@ test "at the top edge of a locked district's label, the brush outlines that dist
   tab.pointer_down()
   tab.pointer_up()
   expect counts(tab) == [216, 360, 288]
+}
+
+type Hand = mouse | finger | drag | enter
+
+fn paint_at(tab: BrowserTab, hand: Hand, x: F64, y: F64, drag_to: F64) {
+  if hand == :finger {
+    tab.finger_down(map, x, y)
+    tab.finger_up()
+    return
+  }
+
+  tab.point_at(map, x, y)
+  if hand == :enter { return tab.press_in(map, "enter") }
+  tab.pointer_down()
+  if hand == :drag { tab.point_at(map, drag_to, y) }
+  tab.pointer_up()
+}
+
+// Each label that's in view gets the next kind, at a point that goes round its corners and edges.
+fn paint_by_labels(tab: BrowserTab, edit turn: Int) {
+  (frame, buttons) = (tab.bounding_box(map), tab.bounding_boxes(css(".map button")))
+  for hand in Hand.all {
+    before = painted(tab)
+    var expected = copy before
+    for place in District.all {
+      label = css(".district", showing: place.title)
+      box = box_on_map(tab, label)
+      is_in_view = 0 <= box.x < frame.width - box.width and 0 <= box.y < frame.height - box.height
+      if not is_in_view or buttons.any(each => each.overlaps(tab.bounding_box(label))) { continue }
+
+      turn += 1
+      x = box.x + [0.1, box.width / 2, box.width - 0.1][turn % 3]
+      y = box.y + [0.1, 0.1, box.height / 4, box.height / 2, box.height - 0.1][turn % 5]
+      kind = Kind.all[(Int(before.kinds[place.junction_at(0, 0)]) + 1) % 3]
+      tab.press(kind.name.first_bytes(1))
+      paint_at(tab, hand, x, y, box.x + box.width / 4)
+      expected = repainted(expected, place, kind)
+    }
+
+    expect expected != before and painted(tab) == expected
+  }
+}
+
+// Zooms in three steps, and drags the target back to the middle of the map after each.
+fn zoom_in_on(tab: BrowserTab, target: Str) {
+  tab.press("m")
+  for _ in 0..3 {
+    tab.press_in(map, "+")
+    (frame, box) = (tab.bounding_box(map), box_on_map(tab, target))
+    tab.point_at(map, frame.width / 2, frame.height / 2)
+    tab.pointer_down()
+    tab.point_at(map, frame.width - box.x, frame.height - box.y)
+    tab.pointer_up()
+  }
+}
+
+test "every point of a label counts as its district, by any hand, at any zoom, locked or not" {
+  set_time_limit(32m)
+  tab = open_city(has_touch: true)
+  is_locked = each(false, true)
+  if is_locked {
+    tab.type("Traffic", "150")
+    for target in ["Timed lights", "City", map, "Start over", "Fast"] { tab.click(target) }
+    expect becomes_true(2m, () => tab.count(css(".district.locked")) == 12)
+  }
+
+  for target in ["Pause", "District"] { tab.click(target) }
+  expect becomes_true(1m, () => tab.count(css(".toast")) == 0)
+  var turn = 0
+  for (width, height) in [(1366, 800), (390, 844)] {
+    tab.resize(width, height)
+    wait(500ms)
+    paint_by_labels(tab, edit turn)
+    while not tab.is_disabled("Zoom in") {
+      zoom_in_on(tab, css(".district", showing: "Corn Market"))
+      paint_by_labels(tab, edit turn)
+    }
+
+    tab.press_in(map, "0")
+  }
+}
+
+test "beside a label, or with another brush, it's still the map underneath that counts" {
+  set_time_limit(8m)
+  tab = open_city()
+  for target in ["Pause", "Timed lights"] { tab.click(target) }
+  box = box_on_map(tab, css(".district", showing: "Corn Market"))
+  (middle, top) = (box.x + box.width / 2, box.y + 1)
+  for (reach, x, y) in [
+    (Reach.one, middle, top),
+    (Reach.nine, middle, top),
+    (Reach.district, middle, box.y - 1),
+    (Reach.district, box.x - 1, top),
+    (Reach.district, box.x + box.width + 1, top),
+  ] {
+    tab.click(reach.title)
+    paint_at(tab, :mouse, x, y, x)
+    var expected = Painting.first()
+    for id in reach.around(District.old_town.junction_at(4, 7)).junctions() {
+      expected.kinds[id] = :timed
+    }
+
+    expect painted(tab) == expected
+    tab.click("Undo")
+  }
 }
