@@ -8,7 +8,7 @@ If you leave it alone, the timed lights lock up within about two minutes. The ro
 
 ## What you can do
 
-- **Paint** timed lights (T), sensing lights (S) or roundabouts (R), on one junction or on the whole city. The roofs take their junction's color. The paint outlasts a reload, though the cars don't, and a new tab begins afresh.
+- **Paint** timed lights (T), sensing lights (S) or roundabouts (R), on one junction or on the whole city. The roofs take their junction's color. For the District brush, all of a district's label counts as that district. The paint outlasts a reload, though the cars don't, and a new tab begins afresh.
 - **Undo** a slip of the brush, with the button or Ctrl+Z (Cmd+Z on a Mac).
 - **Zoom** with the wheel or a pinch, until you can see single cars. Drag with Move (M), the right button or two fingers.
 - **Point at a junction** to watch it in the close-up, with the score of each of its phases.
@@ -123,6 +123,7 @@ These are **only tested.**
 - The circle that drivers give way to has its cars at the same places as their lanes do. One that's freshly painted, or waiting after Undo, counts as full until it opens.
 - The middles of cars in a junction stay a car's width apart, even when it's repainted or brought back by Undo. That leaves out cars that are fading in or out at a driveway, which can overlap others on the screen.
 - The picture and the page show the simulation. Each car is sent to the GPU once. Tests with a GPU look for cars, lights, roofs, islands, the brush and a ride's route, and read the page's figures and its chart.
+- The District brush paints and outlines a label's own district. The painting is tried at labels' corners and edges, by mouse, finger and Enter, near and far, locked or not.
 - The keys paint and watch the same junctions as a mouse. Paint outlasts a reload, and both paint and cars outlast a lost GPU.
 - Undo works by button, keys and finger, and is disabled just when there's nothing to take back. Its shortcut ends a mouse's drag. A slip that's undone in the same pause leaves the figures alone, with other paint or without. A freshly painted junction begins the same, whatever was painted or undone elsewhere. The button is in view on a laptop and a phone.
 - "Run again" brings back a run's layout and traffic, and repeats its figures at any pace. It asks exactly when the present layout would be gone, even if the paint is newer than the last frame.

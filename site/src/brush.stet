@@ -1,8 +1,8 @@
 // Which junctions a touch of the brush repaints.
 import shading { Vec2 }
-import ./rules/district
+import ./rules/district { District }
 import ./rules/grid { JunctionId }
-import ./scene/layout { city_size, pitch }
+import ./scene/layout { center_of, city_size, pitch }
 import ./scene/shapes
 
 pub table Reach | title: Str {
@@ -26,8 +26,18 @@ pub fn Patch.junctions(self) -> List<JunctionId> {
   found
 }
 
-// It's none out at sea.
-pub fn junction_under(at: Vec2) -> JunctionId? {
+// The part of the map that a district's label covers. It reaches over the district's north border.
+pub data Label { place: District, from: Vec2, to: Vec2 }
+
+fn Label.covers(self, at: Vec2) -> Bool { @from.x <= at.x <= @to.x and @from.y <= at.y <= @to.y }
+
+// It's none out at sea. On one of the `labels`, it's the nearest junction of that label's district.
+pub fn junction_under(at: Vec2, labels: [Label] = []) -> JunctionId? {
+  if labels.last_where(each => each.covers(at)) is some(label) {
+    patch = Reach.district.around(label.place.junction_at(0, 0))
+    return layout.nearest_junction(at.max(center_of(patch.first)).min(center_of(patch.last)))
+  }
+
   if shapes.box(at - city_size / 2, city_size / 2, 0) > pitch / 2 { return none }
   layout.nearest_junction(at)
 }
@@ -46,15 +56,15 @@ pub fn Reach.around(self, middle: JunctionId) -> Patch {
 }
 
 fn diagonal_from(junction: JunctionId, blocks: F32) -> JunctionId {
-  layout.nearest_junction(layout.center_of(junction) + blocks * pitch)
+  layout.nearest_junction(center_of(junction) + blocks * pitch)
 }
 
 // Every patch along a stroke, so that a quick one leaves no gaps.
-pub fn Reach.along(self, from: Vec2, to: Vec2) -> List<Patch> {
+pub fn Reach.along(self, from: Vec2, to: Vec2, labels: [Label] = []) -> List<Patch> {
   steps = 1 + ((to - from).length() / pitch * 2).to_int_clamped(0, 1000)
   var patches = List<Patch>()
   for step in 0..=steps {
-    patch = @around(junction_under(from.mix(to, F32(step) / F32(steps))) else continue)
+    patch = @around(junction_under(from.mix(to, F32(step) / F32(steps)), labels) else continue)
     if patches.last() != patch { patches.push(patch) }
   }
 

@@ -55,6 +55,7 @@ view DistrictLabel(place: District) {
   live locked_at = readings.run.locked_at(place)
 
   <div
+    id="label-{place.name}"
     class="district"
     class.locked={@locked_at is not none}
     style.left="{@at.x}px"

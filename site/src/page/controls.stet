@@ -1,9 +1,10 @@
 // What the viewer has chosen, and what their pointer and keys are doing on the map.
+import page
 import shading { Vec2, vec2 }
 import extra/gestures { Motion }
 import widgets/dialog
 import widgets/shortcuts
-import ../brush { Patch, Reach }
+import ../brush { Label, Patch, Reach }
 import ../camera { Camera }
 import ../rules/district { District }
 import ../rules/grid { JunctionId }
@@ -34,11 +35,7 @@ pub var camera = Camera {}
 // This is a place on the screen, since the map can move under it.
 var pointer: Vec2? = none
 
-pub live hovered = if @pointer is some(at) {
-  brush.junction_under(@camera.to_map(at))
-} else {
-  none
-}
+live hovered = if @pointer is some(at) { brush.junction_under(@camera.to_map(at)) } else { none }
 
 // The close-up shows the junction under the pointer, or else the last that was touched.
 var touched = District.old_town.junction_at(4, 4)
@@ -46,7 +43,24 @@ pub live watched = @hovered else @touched
 
 // The brush goes with the pointer or the keys, whichever was used last.
 var is_using_keys = false
-pub live under_brush = if @is_using_keys { some(@touched) } else { @hovered }
+
+pub fn under_brush() -> JunctionId? {
+  if @is_using_keys { return @touched }
+  brush.junction_under(@camera.to_map(try @pointer), labels_for_brush())
+}
+
+fn aimed_at() -> JunctionId { under_brush() else @touched }
+
+// Only the District brush heeds the labels. They're measured afresh, since their words change.
+fn labels_for_brush() -> List<Label> {
+  if @paint is none or @reach != :district { return [] }
+  map = page.rect("#map") else return []
+  District.all.filter_map(place => {
+    box = try page.rect("#label-{place.name}")
+    (x, y) = (box.x - map.x, box.y - map.y)
+    Label { place, from: on_map(x, y), to: on_map(x + box.width, y + box.height) }
+  })
+}
 
 var orders: List<Order> = []
 var pointers = gestures.Pointers()
@@ -104,7 +118,7 @@ pub fn press(event: PointerEvent) {
   @drag = if is_painting { :paints } else { :moves_map }
   if is_painting { send(:begin_stroke) }
   hover(event)
-  @touched = @watched
+  @touched = aimed_at()
 
   // A finger may be the first of a pinch, so it doesn't paint until it moves or lifts.
   if not event.touch { stroke(Motion { x: event.x, y: event.y }) }
@@ -131,7 +145,8 @@ fn stroke(motion: Motion) {
   if @drag != :paints { return }
   kind = @paint else return
   from = on_map(motion.x - motion.dx, motion.y - motion.dy)
-  for patch in @reach.along(from, on_map(motion.x, motion.y)) { send(:paint(patch, kind)) }
+  to = on_map(motion.x, motion.y)
+  for patch in @reach.along(from, to, labels_for_brush()) { send(:paint(patch, kind)) }
 }
 
 fn on_map(x: F64, y: F64) -> Vec2 { @camera.to_map(vec2(F32(x), F32(y))) }
@@ -154,10 +169,13 @@ pub fn press_key(event: KeyEvent) {
 
 pub fn lose_focus() { @is_using_keys = false }
 
-fn step_brush(heading: Heading) { put_brush_on(grid.neighbor(@watched, heading) else @watched) }
+fn step_brush(heading: Heading) {
+  from = aimed_at()
+  put_brush_on(grid.neighbor(from, heading) else from)
+}
 
 fn dab(event: KeyEvent) {
-  put_brush_on(@watched)
+  put_brush_on(aimed_at())
   kind = @paint else return
   is_in_drag = @drag == :paints and @pointers.count() == 1
   if not event.repeat and not is_in_drag { send(:begin_stroke) }

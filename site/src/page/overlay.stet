@@ -30,7 +30,7 @@ fn route(world: World) -> List<Mark> {
 }
 
 fn brush_outline() -> List<Mark> {
-  (some(kind), some(junction)) = (controls.paint, controls.under_brush) else return []
+  (some(kind), some(junction)) = (controls.paint, controls.under_brush()) else return []
   [Mark { ..around(controls.reach.around(junction), kind), wash: 0.03 }]
 }
 
