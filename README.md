@@ -30,13 +30,13 @@ Drivers never change their routes. But they hear the traffic news before they le
 
 **A stroke** is all that's painted from one press of the mouse or a finger until it lifts, or by one press of Enter, however long that's held. An Enter during a drag is part of the drag. A stroke that changes no junction doesn't count.
 
-Undo takes back the latest stroke, and so on through the latest twenty, at any pace and however old they are. It also ends a drag, which then neither paints nor moves the map. If that drag hasn't yet changed anything, the stroke before it is taken back. With nothing to take back, Undo does nothing. There's no Redo. "Start over", "Run again" and a reload leave nothing to undo, and the paint that outlasts a reload is as Undo left it.
+Undo takes back the latest stroke, and so on through the latest twenty, at any pace and however old they are. Its shortcut also ends a drag, which then neither paints nor moves the map. If that drag hasn't yet changed anything, the stroke before it is taken back. With nothing to take back, Undo does nothing. There's no Redo. "Start over", "Run again" and a reload leave nothing to undo, and the paint that outlasts a reload is as Undo left it.
 
 **Each junction comes back as it was when the stroke reached it:** the same kind, and for a light the same phase, just as far through it. Other junctions, the cars, the clock, the traffic setting and the kept runs are left alone. So a slip that's made and undone in one pause has no effect on the figures, whatever is painted before or after it, though it still counts for "changed at".
 
 **It carries on at once, unless that would send cars into each other.** If the city has played on, the slip may have let cars in, and the rules that keep them apart come first.
 
-- A light stays red until any cars that are going round a roundabout there have left, and until three ticks have passed since another phase had green there. Its cycle goes on meanwhile.
+- A light gives no green until any cars that are going round a roundabout there have left, and until three ticks have passed since another phase had green there. Its cycle goes on meanwhile.
 - A roundabout stays closed until the cars inside have left. If the stroke is ten ticks old or less, those are its own cars, so it just has drivers give way to them.
 
 Neither wait is over ten ticks, which is under two seconds on the clock.
@@ -47,7 +47,7 @@ Neither wait is over ten ticks, which is under two seconds on the clock.
 
 **The same drivers.** The trips that are wanted at a tick, and their routes, depend only on the tick and the traffic level then. Runs that begin alike and are left alone have the same figures, at any pace.
 
-**The same start.** Painting or undoing at one junction never changes how another begins, in this run or the next, except by way of the cars. Each timed light has its own place in the cycle, so they don't all change together.
+**The same start.** Painting or undoing at one junction never changes how another begins, in this run or the next, except by way of the cars. Timed lights begin at scattered points of their cycle, so they don't all change together.
 
 **The figures** count from 0:00.
 
@@ -76,6 +76,15 @@ A run says "changed at 2:15" if that's when its paint or its traffic setting was
 - **Paint belongs to its tab,** as kept runs do. Closing the tab loses both.
 - **The shortcut for Undo is off while the comparison is open,** as the other shortcuts are.
 - **Undo doesn't turn back time.** A queue or a ring that formed while the slip was there stays.
+- **On a touch screen, Undo ignores a second finger** while the first is still drawing a stroke. Lift that one first.
+- **A light that's waiting after Undo can show amber** for two ticks, with no green before it. No car goes on amber.
+- **"Run again" on the oldest of five runs drops that very run,** if the current one has reached 0:50.
+- **A drag that leaves the map goes on painting,** out of sight.
+- **An uneven pinch paints,** if the first finger slides about ten pixels before the second lands.
+- **On a phone, the toasts about rings can cover Pause,** the other paces and the traffic slider.
+- **With a mouse, "Ride along" doesn't start from the junction that you were pointing at,** but from the one that was last pressed, or from Old Town. Pressing one paints it, unless Move is chosen.
+- **"Ride along" loses the keyboard's focus,** so a second Enter doesn't press "Get out".
+- **Sensing lights don't always last longest.** With the traffic held at 150%, they lock before roundabouts do.
 
 ## The rules
 
@@ -123,12 +132,12 @@ These are **only tested.**
 - The circle that drivers give way to has its cars at the same places as their lanes do. One that's freshly painted, or waiting after Undo, counts as full until it opens.
 - The middles of cars in a junction stay a car's width apart, even when it's repainted or brought back by Undo. That leaves out cars that are fading in or out at a driveway, which can overlap others on the screen.
 - The picture and the page show the simulation. Each car is sent to the GPU once. Tests with a GPU look for cars, lights, roofs, islands, the brush and a ride's route, and read the page's figures and its chart.
-- The District brush paints and outlines a label's own district. The painting is tried at labels' corners and edges, by mouse, finger and Enter, near and far, locked or not.
+- The District brush paints a label's own district. That's tried at the labels' corners and edges, by mouse, finger and Enter, near and far, locked or not. Its outline is read at one locked label.
 - The keys paint and watch the same junctions as a mouse. Paint outlasts a reload, and both paint and cars outlast a lost GPU.
-- Undo works by button, keys and finger, and is disabled just when there's nothing to take back. Its shortcut ends a mouse's drag. A slip that's undone in the same pause leaves the figures alone, with other paint or without. A freshly painted junction begins the same, whatever was painted or undone elsewhere. The button is in view on a laptop and a phone.
+- Undo works by button, keys and a finger's tap between strokes, and is disabled just when there's nothing to take back. Its shortcut ends a mouse's drag. A slip that's undone in the same pause leaves the figures alone, with other paint or without. Among the same cars, a freshly painted junction begins the same, whatever was painted or undone elsewhere. The button is in view on a laptop and a phone.
 - "Run again" brings back a run's layout and traffic, and repeats its figures at any pace. It asks exactly when the present layout would be gone, even if the paint is newer than the last frame.
 - A district's time is that of its first ring, and all that tie for first are named. Nobody is put off by the news before the first ring. A run's first change is noted, and only a real one.
-- The right figures are highlighted. The comparison's table, pictures and chart are read back, and it works by keyboard. No text in it covers other text on a laptop or a phone, and nor do the labels of twelve locked districts.
+- The right figures are highlighted. The comparison's table, explanation, pictures and chart are read back, and it works by keyboard. No text in it covers other text on a laptop or a phone, and nor do the labels of twelve locked districts.
 
 These are **checked at run time,** and would panic: that a planned route stays inside the city, and the few dozen indexes and sums that the compiler hasn't proved safe. The rules above are about ticks that finish.
 
