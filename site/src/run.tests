@@ -97,3 +97,15 @@ test "after an hour the figures stop being recorded, but the clock and the locks
   run.add_second(Figures(), [:foundry])
   expect run.figures.size == 361 and run.locked_at(:foundry) == 4001
 }
+
+test "held at 150%, timed lights lock first, then sensing lights, and then roundabouts" {
+  set_time_limit(120s)
+  (kind, first) = each(
+    (Kind.timed, Lock { place: :foundry, at: 57 }),
+    (Kind.sensing, Lock { place: :clockhouse, at: 73 }),
+    (Kind.roundabout, Lock { place: :clockhouse, at: 99 }),
+  )
+  var world = all_of(kind, 150)
+  play_until(edit world, first.at)
+  expect world.run.locks == [first]
+}

@@ -2,6 +2,7 @@ import random
 import ./brush { Reach }
 import ./painting { Painting }
 import ./rules/district { District }
+import ./rules/figures { Figures }
 import ./run { Lock, Standing }
 import ./world { World }
 
@@ -27,8 +28,7 @@ test "a slip that's undone in the same pause leaves the figures of a run that wa
   play_until(edit world, 120)
   standing = world.run.at(120) else panic("it should have got here")
   figures = standing.figures
-  expect [figures.wanted, figures.put_off, figures.shut_in, figures.out, figures.arrived]
-    == [119_956, 115, 45_515, 26_106, 48_220]
+  expect counts_of(figures) == [119_956, 115, 45_515, 26_106, 48_220]
   expect figures.tenths_per_trip() == 299
   expect standing.first_locks() == [Lock { place: :larkfield, at: 106 }]
   expect world.run.change_before(120) == 60
@@ -126,4 +126,34 @@ test "Undo agrees with a pile of the last twenty layouts" {
   }
 
   expect deepest == 20
+}
+
+// The run at 2:00, after the whole city was painted at 1:00 and that was undone.
+fn undone_run(kind: Kind, undo_at: Int) -> Standing {
+  var world = World()
+  play_until(edit world, 60)
+  dab(edit world, :city, 0, kind)
+  play_until(edit world, undo_at)
+  world.obey(:undo)
+  play_until(edit world, 120)
+  world.run.at(120) else panic("it should have got here")
+}
+
+fn counts_of(figures: Figures) -> [Int; 5] {
+  [figures.wanted, figures.put_off, figures.shut_in, figures.out, figures.arrived]
+}
+
+test "lights that come back after ten seconds as roundabouts give these figures" {
+  set_time_limit(120s)
+  Standing { figures, locks } = undone_run(:roundabout, 70)
+  expect counts_of(figures) == [119_956, 4, 46_338, 25_656, 47_958]
+  expect figures.tenths_per_trip() == 300 and locks == [Lock { place: :millpond, at: 119 }]
+}
+
+test "junctions that come back before the paint has opened give these figures" {
+  set_time_limit(120s)
+  standing = undone_run(:timed, 61)
+  expect counts_of(standing.figures) == [119_956, 101, 45_509, 26_348, 47_998]
+  expect standing.figures.tenths_per_trip() == 301 and standing.locks.size == 3
+  expect standing.first_locks() == [Lock { place: :larkfield, at: 106 }]
 }

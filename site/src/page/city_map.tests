@@ -196,3 +196,38 @@ test "beside a label, or with another brush, it's still the map underneath that 
     tab.click("Undo")
   }
 }
+
+test "over the top of a label, the close-up and the District brush go by different districts" {
+  set_time_limit(8m)
+  tab = open_city()
+  for target in ["District", "Timed lights"] { tab.click(target) }
+  box = box_on_map(tab, css(".district", showing: "Corn Market"))
+  tab.point_at(map, box.x + box.width / 2, box.y + 1)
+  wait(250ms)
+  expect tab.texts(css(".lens h2")) == ["Sensing lights in Old Town"]
+
+  tab.pointer_down()
+  tab.pointer_up()
+  expect counts(tab) == [360, 288, 216]
+}
+
+test "the wheel zooms in on the junction under the pointer, and paints nothing" {
+  set_time_limit(8m)
+  tab = open_city()
+  for target in ["Pause", "City"] { tab.click(target) }
+
+  // A test can only turn the wheel at the middle of the map.
+  tab.hover(map)
+  wait(250ms)
+  (labels, close_up) = (tab.bounding_boxes(css(".district")), tab.texts(css(".close-up")))
+  expect close_up[0].contains("Timed lights in Lantern Hill") and tab.is_disabled("Zoom out")
+
+  tab.scroll_by(map, 0, -300)
+  wait(250ms)
+  expect tab.bounding_boxes(css(".district")) != labels and not tab.is_disabled("Zoom out")
+  expect tab.texts(css(".close-up")) == close_up
+
+  tab.click("Show all")
+  expect painted(tab) == Painting.first() and tab.is_disabled("Undo")
+  expect tab.bounding_boxes(css(".district")) == labels
+}

@@ -268,3 +268,60 @@ test "with five long runs, no text is cut off or covered, on a laptop or a phone
     for i, box in boxes { expect not boxes[..i].any(other => other.overlaps(box)) }
   }
 }
+
+test "README.md's example sets the opening run beside a city of sensing lights" {
+  set_time_limit(16m)
+  tab = open_city()
+  play_until(tab, "2:00")
+  for target in ["Sensing lights", "City", map, "Start over"] { tab.click(target) }
+  wait(250ms)
+  play_until(tab, "2:00")
+  tab.click("Compare runs")
+  expect title(tab) == "Runs at 2:00"
+  expect rows(tab) == [
+    "Run 1 waves 119,956 115 45,515 26,106 48,220 29.9 s 3 of 12 Larkfield at 1:46 Run again Forget",
+    "This run waves 119,956 0 36,508 23,225 60,223 (the most) 26.1 s (the least) 0 of 12 none",
+  ]
+}
+
+test "running again only changes the traffic setting once it has had a yes" {
+  set_time_limit(8m)
+  tab = open_city()
+  play_until(tab, "0:50")
+  tab.click("Start over")
+  wait(250ms)
+  play_until(tab, "0:50")
+  paint_northgate(tab, "Sensing lights")
+  tab.type("Traffic", "60")
+  for target in ["Compare runs", "Run again: run 1"] { tab.click(target) }
+  wait(250ms)
+  expect is_asking(tab)
+  tab.press("escape")
+  wait(250ms)
+  expect tab.texts(css("#traffic")) == ["Traffic 60%"]
+
+  for target in ["Run again: run 1", "Run again anyway", "Close"] { tab.click(target) }
+  expect tab.is_checked("Rising waves")
+  wait(250ms)
+  expect tab.texts(css("#traffic")) == ["Traffic 100%"] and tab.is_checked("Rising waves")
+  expect time_shown(tab) == "0:40"
+}
+
+test "with the GPU lost, running again waits for the paint before it asks" {
+  set_time_limit(8m)
+  tab = open_city()
+  play_until(tab, "0:50")
+  tab.click("Start over")
+  wait(250ms)
+  tab.lose_gpu(missing_for: 3s)
+  wait(250ms)
+  paint_northgate(tab, "Sensing lights")
+  for target in ["Compare runs", "Run again: run 1"] { tab.click(target) }
+  wait(2s)
+  expect not is_asking(tab)
+
+  wait(4s)
+  expect is_asking(tab)
+  tab.click("Cancel")
+  expect counts(tab) == [216, 360, 288] and names(tab) == ["Run 1", "This run"]
+}
