@@ -1,4 +1,5 @@
-// The whole simulation, which goes forward a tick at a time.
+// The whole simulation, which goes forward a tick at a time. The tick comes first, and then how
+// junctions are built and painted. undo.stet brings them back.
 import random
 import ./car { Car, Passage, is_same_car }
 import ./figures { Figures }
@@ -12,15 +13,12 @@ import ./signal { Phase, clearance, cycle_ticks }
 import ./streets { Streets, is_ring, keeps_rings, only_adds_cars }
 import ./trips { Traffic }
 
+part undo
+
 // A ring never clears, so those that were found a few ticks ago are still real.
 const ticks_between_searches = 6
 
-// A junction's latest green, and the city's `ticks` once that tick was over.
-data Green { phase: Phase, at: Size }
-
-// A junction as it was when it was painted over, and the city's `ticks` then.
-pub type Replaced { pub readonly junction: Junction, pub readonly at: Size }
-
+// Nothing in a tick depends on `last_greens`, which only Undo reads.
 pub type City {
   pub readonly streets: Streets,
   pub readonly junctions: List<Junction>,
@@ -46,179 +44,6 @@ pub type City {
         or (waits_until_empty(@junctions[id]) and has_best_phase(@junctions[id], @streets, id))
     }
   }
-
-// A car inside a junction goes a spot at every tick, and is out once it reaches spot 9.
-spec fn waits_until_empty(junction: Junction) -> Bool {
-  every passage: Passage { is_closed_for(junction, entry_spot(passage) - 9) }
-}
-
-spec fn has_best_phase(junction: Junction, streets: Streets, id: JunctionId) -> Bool {
-  if junction is :sensing(signal) { sensing.is_best(streets, id, signal.phase) } else { true }
-}
-
-pub fn City.new(seed: Int, kind_at: fn(JunctionId) -> Kind) -> City {
-  claim every id: JunctionId { has_best_phase(result.junctions[id], result.streets, id) }
-  claim every id: JunctionId { result.junctions[id] == build(seed, id, kind_at(id)) }
-
-  streets = Streets()
-  junctions = List.filled_by(grid.junction_count, id => build(seed, id, kind_at(id)))
-  City { gridlock: gridlock.find(streets), streets, junctions, seed }
-}
-
-// How a junction begins a run doesn't depend on what's painted anywhere else.
-pub proof fn begins_alike(seed: Int, one: [Kind], other: [Kind], id: JunctionId) {
-  require one.size == grid.junction_count and other.size == grid.junction_count
-  claim if City(seed, at => one[at]) returns city and City(seed, at => other[at]) returns twin {
-    if one[id] == other[id] { city.junctions[id] == twin.junctions[id] }
-  }
-}
-
-// Lights begin at random, so that the timed ones don't all change together. Each junction has its
-// own random numbers.
-fn build(seed: Int, id: JunctionId, kind: Kind) -> Junction {
-  var rng = random.stream(seed, id)
-  var built = Junction(kind, Phase.all[rng.below(Phase.all.size)])
-  if edit built is :timed(signal) {
-    for _ in 0..rng.below(cycle_ticks) { signal.cycle() }
-  }
-
-  built
-}
-
-// Rebuilds a junction, unless it's of that kind already, and returns the one that was there.
-pub fn City.paint(edit self, id: JunctionId, kind: Kind) -> ignorable Replaced? {
-  claim @junctions[id].kind() == kind and identical(@streets, old @streets)
-  claim (result is none) == ((old @junctions)[id].kind() == kind)
-  claim if result is some(replaced) {
-    replaced.junction == (old @junctions)[id] and replaced.at == @ticks
-  }
-
-  claim every other: JunctionId {
-    is_rebuilt = other == id and (old @junctions)[id].kind() != kind
-    if not is_rebuilt {
-      @junctions[other] == (old @junctions)[other]
-    } else {
-      // It opens at the 11th tick from now.
-      match @junctions[id] {
-        :timed(signal) | :sensing(signal) => signal.green_for() == -11
-        :roundabout(circle) => every place in circle.places { place == 11 }
-      }
-    }
-  }
-
-  if @junctions[id].kind() == kind { return none }
-  var rng = random.stream(@seed, id)
-  drawn = Phase.all[rng.below(Phase.all.size)]
-  first_phase = if kind == :sensing { sensing.best_phase(@streets, id, drawn) } else { drawn }
-  Replaced {
-    junction: replace(edit @junctions[id], Junction.rebuilt(kind, first_phase)),
-    at: @ticks,
-  }
-}
-
-// Brings back a junction that was painted over. It carries on at once, unless those that stood here
-// meanwhile have let in cars that it would send its own into.
-pub fn City.restore(edit self, id: JunctionId, replaced: Replaced) {
-  claim every other: JunctionId { other == id or @junctions[other] == (old @junctions)[other] }
-  claim is_as_it_was(@junctions[id], replaced, @ticks)
-
-  // Once time has passed, a light waits for the cars of a roundabout, and after another phase.
-  claim if @ticks > replaced.at and @junctions[id].signal() is not none {
-    every to: LaneId {
-      every car in @streets.lanes[to].cars {
-        if is_inside(car, id) and car.came_by is :round_left | :round_straight | :round_right {
-          is_closed_for(@junctions[id], car.spot - 9)
-        }
-      }
-    }
-  }
-
-  claim if @ticks > replaced.at and @junctions[id].signal() is some(signal) {
-    if @last_greens[id] is some(last) and last.phase != signal.phase and @ticks < last.at + 3 {
-      is_closed_for(@junctions[id], last.at + 3 - @ticks)
-    }
-  }
-
-  // A roundabout waits for every car, if the paint has had time to let any in.
-  claim if @ticks > replaced.at + 10 and @junctions[id] is :roundabout(_) {
-    every to: LaneId {
-      every car in @streets.lanes[to].cars {
-        if is_inside(car, id) { is_closed_for(@junctions[id], car.spot - 9) }
-      }
-    }
-  }
-
-  ticks_away = @ticks - replaced.at
-  var junction = replaced.junction
-  match edit junction {
-    :timed(signal) | :sensing(signal) => if ticks_away > 0 {
-      // The pause between two phases is enough for the cars that a light let in, but no others.
-      circling = @cars_inside(id).filter(car => car.came_by.is_round())
-      signal.hold(max(ticks_to_leave(circling), @pause_before(id, signal.phase)))
-    }
-    :roundabout(circle) => if ticks_away > ticks_to_empty {
-      circle.hold(ticks_to_leave(@cars_inside(id)))
-    } else {
-      // The paint never opened, so the only cars inside are the circle's own, which have gone on.
-      for _ in 0..ticks_away { circle.turn() }
-    }
-  }
-
-  @junctions[id] = junction
-}
-
-// A light is as far through the same phase, and if no tick has passed then nothing at all differs.
-pub spec fn is_as_it_was(junction: Junction, replaced: Replaced, now: Size) -> Bool {
-  was = replaced.junction
-  junction.kind() == was.kind()
-    and junction.signal()?.phase == was.signal()?.phase
-    and junction.signal()?.green_for() == was.signal()?.green_for()
-    and (now != replaced.at or junction == was)
-}
-
-// This goes by the car's route, so that it can judge the search of the lanes below.
-spec fn is_inside(car: Car, id: JunctionId) -> Bool {
-  car.spot > 9
-    and car.came_by != :driveway
-    and car.route.get(car.leg - 1) is some(from)
-    and grid.junction_of(from) == id
-}
-
-// A car that's crossing a junction is already in its next lane, behind that lane's last spot.
-fn City.cars_inside(self, id: JunctionId) -> List<Car> {
-  claim every to: LaneId {
-    every car in @streets.lanes[to].cars {
-      if is_inside(car, id) { result.has(car) }
-    }
-  }
-
-  var found = List<Car>()
-  for done, way in movement.all {
-    invariant every to: LaneId {
-      every car in @streets.lanes[to].cars {
-        if is_inside(car, id) and movement.all[..done].has(grid.movement_of(to)) { found.has(car) }
-      }
-    }
-
-    ahead = grid.neighbor(id, way.heading) else continue
-    cars = @streets.lanes[grid.lane_for(ahead, way)].cars
-    found.append(cars.filter(car => car.spot >= lane.capacity and car.came_by != :driveway))
-  }
-
-  found
-}
-
-fn ticks_to_leave(cars: [Car]) -> u8 {
-  claim every car in cars { result >= car.spot - 9 }
-
-  u8(cars.map(car => car.spot - lane.capacity + 1).max() else 0)
-}
-
-// How many more ticks of no green a junction needs, before it may give one to this phase.
-fn City.pause_before(self, id: JunctionId, phase: Phase) -> u8 {
-  last = @last_greens[id] else return 0
-  if last.phase == phase { 0 } else { u8(max(last.at + clearance - @ticks, 0)) }
-}
 
 pub fn City.step(edit self, traffic: Traffic) {
   // Each junction takes one step, under its own id, and the city keeps the outcome.
@@ -254,16 +79,11 @@ pub fn City.step(edit self, traffic: Traffic) {
   // However the tick is put together, nobody runs a red light or an amber one.
   claim every from: LaneId { stops_at_light(old @streets, @streets, @junctions, from) }
 
-  // A tick leaves the layout alone, and notes each green that it gives.
+  // A tick leaves the layout alone.
   claim every id: JunctionId { @junctions[id].kind() == (old @junctions)[id].kind() }
-  claim every id: JunctionId {
-    @last_greens[id]
-      == if @junctions[id].signal() is some(signal) and signal.has_green() {
-        some(Green { phase: signal.phase, at: @ticks })
-      } else {
-        (old @last_greens)[id]
-      }
-  }
+
+  // Only Undo needs the greens to be noted.
+  claim has_noted_greens(old @last_greens, @last_greens, @junctions, @ticks)
 
   // No ring goes unnoticed for more than six ticks.
   claim @ticks == old @ticks + 1
@@ -302,16 +122,8 @@ pub fn City.step(edit self, traffic: Traffic) {
   turnout = trips.start(edit @streets, @gridlock, trips.wanted_at(@ticks, traffic))
   @figures.count_tick(turnout, @just_parked.size)
   @ticks += 1
-  note_greens(edit @last_greens, @junctions, @ticks)
   if @ticks % ticks_between_searches == 0 { @gridlock = gridlock.find(@streets) }
-}
-
-fn note_greens(edit last_greens: [Green?], junctions: [Junction], now: Size) {
-  for id, junction in junctions {
-    if junction.signal() is some(signal) and signal.has_green() {
-      last_greens[id] = Green { phase: signal.phase, at: now }
-    }
-  }
+  note_greens(edit @last_greens, @junctions, @ticks)  // This is only for Undo.
 }
 
 spec fn stops_at_light(
@@ -347,4 +159,81 @@ fn park_arrivals(edit streets: Streets) -> List<Car> {
   }
 
   arrivals
+}
+
+pub fn City.new(seed: Int, kind_at: fn(JunctionId) -> Kind) -> City {
+  claim every id: JunctionId { has_best_phase(result.junctions[id], result.streets, id) }
+  claim every id: JunctionId { result.junctions[id] == build(seed, id, kind_at(id)) }
+
+  streets = Streets()
+  junctions = List.filled_by(grid.junction_count, id => build(seed, id, kind_at(id)))
+  City { gridlock: gridlock.find(streets), streets, junctions, seed }
+}
+
+// How a junction begins a run doesn't depend on what's painted anywhere else.
+pub proof fn begins_alike(seed: Int, one: [Kind], other: [Kind], id: JunctionId) {
+  require one.size == grid.junction_count and other.size == grid.junction_count
+  claim if City(seed, at => one[at]) returns city and City(seed, at => other[at]) returns twin {
+    if one[id] == other[id] { city.junctions[id] == twin.junctions[id] }
+  }
+}
+
+// A timed light that's there at 0:00 has already run for `head_start` ticks from its first phase.
+data Start { phase: Phase, head_start: Int }
+
+// Lights begin at random, so that the timed ones don't all change together. Each junction has its
+// own random numbers.
+fn draw_start(seed: Int, id: JunctionId) -> Start {
+  var rng = random.stream(seed, id)
+  phase = Phase.all[rng.below(Phase.all.size)]
+  Start { phase, head_start: rng.below(cycle_ticks) }
+}
+
+fn build(seed: Int, id: JunctionId, kind: Kind) -> Junction {
+  start = draw_start(seed, id)
+  var built = Junction(kind, start.phase)
+  if edit built is :timed(signal) {
+    for _ in 0..start.head_start { signal.cycle() }
+  }
+
+  built
+}
+
+// Rebuilds a junction, unless it's of that kind already, and returns the one that was there.
+pub fn City.paint(edit self, id: JunctionId, kind: Kind) -> ignorable Replaced? {
+  claim @junctions[id].kind() == kind and identical(@streets, old @streets)
+  claim (result is none) == ((old @junctions)[id].kind() == kind)
+  claim if result is some(replaced) {
+    replaced.junction == (old @junctions)[id] and replaced.at == @ticks
+  }
+
+  claim every other: JunctionId {
+    is_rebuilt = other == id and (old @junctions)[id].kind() != kind
+    if not is_rebuilt {
+      @junctions[other] == (old @junctions)[other]
+    } else {
+      // It opens at the 11th tick from now.
+      match @junctions[id] {
+        :timed(signal) | :sensing(signal) => signal.green_for() == -11
+        :roundabout(circle) => every place in circle.places { place == 11 }
+      }
+    }
+  }
+
+  if @junctions[id].kind() == kind { return none }
+  drawn = draw_start(@seed, id).phase
+  first_phase = if kind == :sensing { sensing.best_phase(@streets, id, drawn) } else { drawn }
+  Replaced {
+    junction: replace(edit @junctions[id], Junction.rebuilt(kind, first_phase)),
+    at: @ticks,
+  }
+}
+
+// A car inside a junction goes a spot at every tick, and is out once it reaches spot 9.
+spec fn waits_until_empty(junction: Junction) -> Bool {
+  every passage: Passage { is_closed_for(junction, entry_spot(passage) - 9) }
+}
+
+spec fn has_best_phase(junction: Junction, streets: Streets, id: JunctionId) -> Bool {
+  if junction is :sensing(signal) { sensing.is_best(streets, id, signal.phase) } else { true }
 }
