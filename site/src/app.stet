@@ -30,8 +30,9 @@ claim never uses Streets.cross except [Junction.step]
 claim never uses Junction.step except [City.step]
 claim never uses City.paint except [Strokes.paint]
 claim never uses City.restore except [Strokes.undo]
-claim never uses Signal.hold except [City.restore]
-claim never uses Circle.hold except [City.restore]
+claim never uses Signal.close_for except [Junction.rebuilt, City.restore]
+claim never uses Circle.close_for except [Junction.rebuilt, City.restore]
+claim never uses Signal.delay_cycle except [Junction.rebuilt]
 claim never uses City.new except [World.new, World.obey]
 
 // Nothing on the page orders a run again without either a yes, or a check that no layout is lost.

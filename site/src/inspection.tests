@@ -7,7 +7,7 @@ test "a light that Undo holds at red is shown as coming, and not as green" {
   for id, was in replaced {
     city.restore(id, was else panic("it should have been replaced"))
     signal = city.junctions[id].signal() else panic("it should be a light")
-    if signal.green_for() < 0 or signal.held == 0 { continue }
+    if signal.green_for() < 0 or signal.closure.is_over() { continue }
     expect Inspection.of(city, id).scores[Int(signal.phase)].showing == :coming
     waiting += 1
   }

@@ -5,7 +5,7 @@ import ./car { Car, Passage, is_same_car }
 import ./figures { Figures }
 import ./grid { JunctionId, LaneId }
 import ./gridlock { Gridlock }
-import ./junction { Junction, Kind, is_closed_for, ticks_to_empty }
+import ./junction { Junction, Kind, closure_of, is_closed_for, ticks_to_empty }
 import ./lane { entry_spot }
 import ./movement
 import ./sensing
@@ -212,10 +212,10 @@ pub fn City.paint(edit self, id: JunctionId, kind: Kind) -> ignorable Replaced? 
     if not is_rebuilt {
       @junctions[other] == (old @junctions)[other]
     } else {
-      // It opens at the 11th tick from now.
-      match @junctions[id] {
+      // It opens at the 11th tick from now, and a light's first green begins then.
+      closure_of(@junctions[id]).opens_in() == 11 and match @junctions[id] {
         :timed(signal) | :sensing(signal) => signal.green_for() == -11
-        :roundabout(circle) => every place in circle.places { place == 11 }
+        :roundabout(circle) => every place in circle.places { place == 0 }
       }
     }
   }

@@ -1,5 +1,6 @@
 // The three kinds of junction, and how each lets cars through.
 import ./car { Passage }
+import ./closure { Closure }
 import ./grid { JunctionId, LaneId }
 import ./movement { Heading, Movement, Turn }
 import ./right_of_way {
@@ -28,10 +29,22 @@ pub fn Junction.new(kind: Kind, first_phase: Phase) -> Junction {
 
 // It replaces another, whose cars may be anywhere inside, so it's closed until they must have left.
 pub fn Junction.rebuilt(kind: Kind, first_phase: Phase) -> Junction {
-  match kind {
-    :timed => :timed(Signal.closed(first_phase, ticks_to_empty))
-    :sensing => :sensing(Signal.closed(first_phase, ticks_to_empty))
-    :roundabout => :roundabout(Circle.closed(ticks_to_empty))
+  // A light opens just as its first green begins.
+  claim if result.signal() is some(signal) { signal.green_for() == -Int(signal.closure.opens_in()) }
+
+  var junction = Junction(kind, first_phase)
+  junction.close_for(ticks_to_empty)
+
+  // A fresh light's cycle waits, where that of one that Undo brings back goes on.
+  if edit junction is :timed(signal) | :sensing(signal) { signal.delay_cycle() }
+  junction
+}
+
+// Lets no car in for this many ticks, in place of any closure that it had.
+pub fn Junction.close_for(edit self, ticks: u8) {
+  match edit self {
+    :timed(signal) | :sensing(signal) => signal.close_for(ticks)
+    :roundabout(circle) => circle.close_for(ticks)
   }
 }
 
@@ -53,12 +66,16 @@ pub fn Junction.signal(self) -> Signal? {
   }
 }
 
+pub spec fn closure_of(junction: Junction) -> Closure {
+  match junction {
+    :timed(signal) | :sensing(signal) => signal.closure
+    :roundabout(circle) => circle.closure
+  }
+}
+
 // Whether it will let no car in for this many ticks. `step` is held to that.
 pub spec fn is_closed_for(junction: Junction, ticks: Int) -> Bool {
-  match junction {
-    :timed(signal) | :sensing(signal) => signal.green_for() + ticks < 0 or signal.held > ticks
-    :roundabout(circle) => every place in circle.places { place > ticks }
-  }
+  closure_of(junction).opens_in() > ticks
 }
 
 pub fn Junction.step(edit self, edit streets: Streets, id: JunctionId) {
@@ -71,6 +88,10 @@ pub fn Junction.step(edit self, edit streets: Streets, id: JunctionId) {
   }
 
   claim if @signal() is some(signal) { obeys_lights(old streets, streets, id, signal) }
+  claim if @signal() is some(signal) and signal.green_for() < 0 {
+    streets.lanes == (old streets).lanes
+  }
+
   claim if old self is :roundabout(before) and self is :roundabout(after) {
     gives_way(old streets, streets, id, before.turned(), after)
   }

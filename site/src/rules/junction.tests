@@ -6,9 +6,9 @@ const here = grid.junction_at(5, 5)
 fn through(heading: Heading, turn: Turn) -> Route { route_from(here, heading, [turn, :right]) }
 
 // Queues a car on each route, and returns the tick at which each one gets through.
-fn crossing_ticks(kind: Kind, routes: [Route], held: u8 = 0) -> List<Int> {
+fn crossing_ticks(kind: Kind, routes: [Route], closed_for: u8 = 0) -> List<Int> {
   var streets = Streets(), junction = Junction(kind, :north_south)
-  if edit junction is :timed(signal) | :sensing(signal) { signal.hold(held) }
+  junction.close_for(closed_for)
   for route in routes { queue_up(edit streets, route, 1) }
 
   var ticks = List.filled(routes.size, 0)
@@ -36,9 +36,33 @@ test "a green lets a car through every other tick" {
   expect crossing_ticks(:timed, [route, route, route]) == [3, 5, 7]
 }
 
-test "a light that's held lets the first car through at the tick after the hold" {
-  kind = each(Kind.timed, Kind.sensing)
-  expect crossing_ticks(kind, [through(:north, :straight)], held: 7) == [8]
+test "a junction that's closed lets the first car through at the tick after the closure" {
+  expect crossing_ticks(each(Kind.all), [through(:north, :straight)], closed_for: 7) == [8]
+}
+
+// The first letter of the light straight ahead to the north, now and after each tick.
+fn north_light(take junction: Junction) -> Text {
+  var streets = Streets(), letters = ""
+  for _ in 0..28 {
+    signal = junction.signal() else panic("it should be a light")
+    letters.add(signal.light(Movement { heading: :north, turn: :straight }).name.first_bytes(1))
+    junction.step(edit streets, here)
+  }
+
+  letters
+}
+
+test "a fresh light's cycle waits while it's closed, and any other's goes on" {
+  var fresh = Junction.rebuilt(:timed, :north_south), other = Junction(:timed, :north_south)
+  other.close_for(10)
+  expect north_light(fresh) == "rrrrrrrrrrrggggggggggggggaar"
+  expect north_light(other) == "rrrrrrrrrrrggggggaarrrrrrrrr"
+
+  // Undo can bring back a light that had yet to open, and close it for less time or for more.
+  fresh.close_for(0)
+  expect north_light(fresh) == "rrrrrrrrrrrggggggggggggggaar"
+  fresh.close_for(13)
+  expect north_light(fresh) == "rrrrrrrrrrrrrrgggggggggggaar"
 }
 
 test "a car gives way to one on the circle, until that has passed or turned off" {

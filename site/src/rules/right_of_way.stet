@@ -41,6 +41,7 @@ pub spec fn gives_way(
   left: Circle,
 ) -> Bool {
   keeps_cars_elsewhere(before, after, id)
+    and left.closure == met.closure
     and (every heading: Heading { gives_way_at(before, after, id, met, left, heading) })
     and every place: Place { place % 3 == 1 or left.places[place] == met.places[place] }
 }
@@ -73,9 +74,9 @@ spec fn gives_way_at(
   }
 }
 
-// No car is at the entrance, just past it, or within four places of reaching it.
+// It's open, and no car is at the entrance, just past it, or within four places of reaching it.
 spec fn has_gap(circle: Circle, heading: Heading) -> Bool {
-  every place: Place {
+  circle.closure.opens_in() == 0 and every place: Place {
     circle.places[place] == 0 or 4 < (entrance_for(heading) - place + 12) % 12 < 11
   }
 }

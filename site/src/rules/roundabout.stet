@@ -1,5 +1,6 @@
 // The circle of a roundabout. Cars on it never stop, so those outside have to wait for a gap.
 import ./car { Passage }
+import ./closure { Closure, counts_down }
 import ./movement { Heading, Movement, Turn }
 
 // The circle is this many cars around. Its places are numbered the way that the traffic goes.
@@ -27,20 +28,20 @@ pub table passage_for(turn: Turn) -> Passage {
 }
 
 // Each place has the number of ticks for which its car will still be on the circle, or 0 if it's
-// empty. `last_turns` has the lane that each entrance last took a car from.
+// empty. `last_turns` has the lane that each entrance last took a car from. There's no gap during
+// a `closure`.
 pub type Circle {
   pub readonly places: [u8; place_count] = [0; place_count],
   last_turns: [Turn; 4] = [:left; 4],
+  pub readonly closure: Closure = Closure.open(),
 }
 
 pub fn Circle.new() -> Circle { Circle {} }
 
-// A new circle that has no gap for this many ticks, since it takes every place to have a car.
-pub fn Circle.closed(ticks: u8) -> Circle { Circle { places: [ticks + 1; place_count] } }
-
-// Forgets its cars, and has no gap for this many ticks.
-pub fn Circle.hold(edit self, ticks: u8) {
-  @places = [if ticks == 0 { 0 } else { ticks + 1 }; place_count]
+// It forgets its own cars, which will have left by the time that it opens.
+pub fn Circle.close_for(edit self, ticks: u8) {
+  @places = [0; place_count]
+  @closure = Closure.lasting(ticks)
 }
 
 // Moves each car on by one place.
@@ -49,6 +50,9 @@ pub fn Circle.turn(edit self) {
     @places[(place + 1) % 12] == max(Int((old @places)[place]) - 1, 0)
   }
 
+  claim counts_down(old @closure, @closure)
+
+  @closure = @closure.after_tick()
   var behind = @places[place_count - 1]
   for edit place in @places {
     behind = replace(edit place, if behind > 0 { behind - 1 } else { 0 })
@@ -62,7 +66,7 @@ pub fn Circle.turned(take self) -> Circle {
 }
 
 pub fn Circle.has_gap(self, heading: Heading) -> Bool {
-  every offset in -gap..=1 {
+  @closure.is_over() and every offset in -gap..=1 {
     @places[(entrance(heading) + place_count + offset) % place_count] == 0
   }
 }

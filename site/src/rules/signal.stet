@@ -1,5 +1,6 @@
 // A junction's traffic lights. Timed and sensing lights are the same hardware, and differ only in
 // how the next phase is chosen.
+import ./closure { Closure, counts_down }
 import ./movement { Heading, Movement, Turn }
 
 // Between two phases, nothing is green for this many ticks, so that the junction can empty.
@@ -50,34 +51,27 @@ pub fn Phase.movements(self) -> [Movement] {
 
 pub type Light = red | amber | green
 
-// Only a signal that begins closed is below 0.
-type Age = Int where it > -256
-
 // `age` is the number of ticks since the phase `before` ended. A new signal has no such phase.
-// `held` counts down at each tick, and nothing is green until it's 0.
+// Nothing is green during a `closure`, but the cycle goes on, unless it still has a `delay` of some
+// ticks. Only a freshly painted light is given one.
 pub type Signal {
   pub readonly phase: Phase,
   before: Phase? = none,
-  age: Age = 0,
-  pub readonly held: u8 = 0,
+  age: Size = 0,
+  pub readonly closure: Closure = Closure.open(),
+  delay: u8 = 0,
 }
-  claim every method except [hold] { @held <= old @held }
+  claim every method except [close_for] { @closure.opens_in() <= old @closure.opens_in() }
 
 pub fn Signal.new(phase: Phase) -> Signal {
-  claim result.green_for() == -3 and result.held == 0
+  claim result.green_for() == -3 and result.closure.opens_in() == 0
 
   Signal { phase }
 }
 
-// A new signal that stays red for this many more ticks.
-pub fn Signal.closed(phase: Phase, ticks: u8) -> Signal {
-  claim result.held == 0
-
-  Signal { phase, age: clearance - 1 - Int(ticks) }
-}
-
 pub fn Signal.light(self, movement: Movement) -> Light {
-  claim (result == :green) == (@green_for() >= 0 and @held == 0 and @phase.serves(movement))
+  claim (result == :green)
+    == (@green_for() >= 0 and @closure.opens_in() == 0 and @phase.serves(movement))
 
   if @has_green() and @phase.serves(movement) { return :green }
   if @age < amber_ticks and @before is some(phase) and phase.serves(movement) { return :amber }
@@ -96,18 +90,18 @@ pub proof fn greens_never_cross(signal: Signal, a: Movement, b: Movement) {
 }
 
 // How many ticks of green the phase has had. It's negative while the junction is emptying.
-pub fn Signal.green_for(self) -> Int { @age - clearance }
+pub fn Signal.green_for(self) -> Int { @age - clearance - @delay }
 
-pub fn Signal.has_green(self) -> Bool { @green_for() >= 0 and @held == 0 }
+pub fn Signal.has_green(self) -> Bool { @green_for() >= 0 and @closure.is_over() }
 
-// Gives no green for this many more ticks. The phases go on meanwhile.
-pub fn Signal.hold(edit self, ticks: u8) {
-  @held = if ticks == 0 { 0 } else { ticks + 1 }
-}
+pub fn Signal.close_for(edit self, ticks: u8) { @closure = Closure.lasting(ticks) }
+
+// Has the cycle wait until the closure is over, so that the light opens with a whole green.
+pub fn Signal.delay_cycle(edit self) { (@age, @delay) = (clearance, @closure.opens_in()) }
 
 pub fn Signal.tick(edit self) {
-  @age += 1
-  if @held > 0 { @held -= 1 }
+  @closure = @closure.after_tick()
+  if @delay > 0 { @delay -= 1 } else { @age += 1 }
 }
 
 // Asking for the phase that's already showing just lets it go on.
@@ -115,7 +109,7 @@ pub fn Signal.switch_to(edit self, phase: Phase) {
   claim @phase == phase
   claim if phase != old @phase { @green_for() == -3 }
 
-  if phase != @phase { self = Signal { phase, before: @phase, held: @held } }
+  if phase != @phase { self = Signal { phase, before: @phase, closure: @closure } }
 }
 
 // One tick of a timed light, which takes no notice of the cars.
@@ -140,8 +134,8 @@ pub spec fn keeps_cycle(before: Signal, after: Signal) -> Bool {
 }
 
 // In a tick, either the phase gets a tick older, or a new one begins with three ticks of no green.
-// Any hold gets a tick shorter.
+// Any closure gets a tick shorter.
 pub spec fn keeps_time(before: Signal, after: Signal) -> Bool {
   after.green_for() == if after.phase == before.phase { before.green_for() + 1 } else { -3 }
-    and after.held == max(Int(before.held) - 1, 0)
+    and counts_down(before.closure, after.closure)
 }

@@ -27,10 +27,10 @@ test "asking for the same phase doesn't interrupt its green" {
   expect signal.light(Movement { heading: :west, turn: :straight }) == :green
 }
 
-test "a light that's held gives no green, even in its next phase, but keeps its place in the cycle" {
+test "a light that's closed gives no green, even in its next phase, but keeps its place in the cycle" {
   var signal = Signal(:north_south), letters = ""
   for _ in 0..14 { signal.cycle() }
-  signal.hold(8)
+  signal.close_for(8)
   for _ in 0..15 {
     letters.add(signal.light(Movement { heading: :north, turn: :right }).name.first_bytes(1))
     letters.add(signal.light(Movement { heading: :north, turn: :left }).name.first_bytes(1) + " ")

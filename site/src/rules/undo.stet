@@ -42,11 +42,12 @@ pub fn City.restore(edit self, id: JunctionId, replaced: Replaced) {
   match edit junction {
     :timed(signal) | :sensing(signal) => if ticks_away > 0 {
       // The pause between two phases is enough for the cars that a light let in, but no others.
+      // Unlike a fresh light's, its cycle goes on while it's closed.
       circling = @cars_inside(id).filter(car => car.came_by.is_round())
-      signal.hold(max(ticks_to_leave(circling), @pause_before(id, signal.phase)))
+      signal.close_for(max(ticks_to_leave(circling), @pause_before(id, signal.phase)))
     }
     :roundabout(circle) => if ticks_away > ticks_to_empty {
-      circle.hold(ticks_to_leave(@cars_inside(id)))
+      circle.close_for(ticks_to_leave(@cars_inside(id)))
     } else {
       // The paint never opened, so the only cars inside are the circle's own, which have gone on.
       for _ in 0..ticks_away { circle.turn() }

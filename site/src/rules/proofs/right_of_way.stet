@@ -12,6 +12,7 @@ pub spec fn gives_way_from(
   end: Int,
 ) -> Bool {
   keeps_cars_elsewhere(before, after, id)
+    and left.closure == met.closure
     and (every place: Place { place % 3 == 1 or left.places[place] == met.places[place] })
     and every heading: Heading {
       if first <= Int(heading) < end {
@@ -63,6 +64,7 @@ proof fn uses_up_room(before: Streets, after: Streets, id: JunctionId) {
 }
 
 proof fn uses_up_gaps(met: Circle, left: Circle) {
+  require left.closure == met.closure
   require every place: Place { place % 3 == 1 or left.places[place] == met.places[place] }
   require every heading: Heading {
     left.places[entrance_for(heading)] >= met.places[entrance_for(heading)]
