@@ -4,10 +4,10 @@ import widgets/toasts
 import widgets/tooltips
 import ./page/city_map { CityMap, MapKey }
 import ./page/close_up { CloseUp }
-import ./page/controls
 import ./page/dials { Dials }
 import ./page/kept_runs
 import ./page/keys
+import ./page/orders
 import ./page/scoreboard { Scoreboard }
 import ./page/toolbar { Toolbar }
 import ./rules/city { City }
@@ -36,7 +36,7 @@ claim never uses Signal.delay_cycle except [Junction.rebuilt]
 claim never uses City.new except [World.new, World.obey]
 
 // Nothing on the page orders a run again without either a yes, or a check that no layout is lost.
-claim before controls.send(order) {
+claim before orders.send(order) {
   if order is :run_again(setup) {
     kept_runs.is_layout_safe(next: setup.painting) returned true or dialog.confirm returned true
   }

@@ -44,6 +44,16 @@ pub type Order =
   | ride_from(JunctionId)
   | end_ride
 
+// The traffic setting that a world would have after these orders, if it had `held` before them.
+pub fn held_traffic_after(orders: [Order], take held: Traffic?) -> Traffic? {
+  for order in orders {
+    if order is :hold_traffic(level) { held = level }
+    if order is :run_again(setup) { held = setup.held_traffic }
+  }
+
+  held
+}
+
 // `parking` has the cars that parked at each of the last few ticks, with the latest first.
 // `progress` goes from 0 to 1 during a tick. With no `held_traffic`, it comes in waves.
 pub type World {
@@ -99,6 +109,9 @@ pub fn World.obey(edit self, order: Order) -> ignorable Run? {
   }
 
   claim if order is :start_over | :run_again(_) { @strokes.latest.is_empty() }
+
+  // The page shows the traffic setting before its orders have been obeyed.
+  claim @held_traffic == held_traffic_after([order], old @held_traffic)
 
   match order {
     :begin_stroke => @strokes.begin()

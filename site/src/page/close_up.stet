@@ -3,6 +3,7 @@ import browser
 import ../inspection { Inspection, Score }
 import ../rules/signal { Phase }
 import ./controls
+import ./orders
 import ./player
 import ./readings
 import ./toolbar
@@ -47,9 +48,9 @@ view RideButton() {
   <div class="ride">
     if readings.blocks_to_go is some(blocks) {
       <span>"{blocks.with_noun("block", "blocks")} to go"</span>
-      <button class="small" on.click={controls.send(:end_ride)}>"Get out"</button>
+      <button class="small" on.click={orders.send(:end_ride)}>"Get out"</button>
     } else {
-      <button class="small" on.click={controls.send(:ride_from(controls.watched))}>
+      <button class="small" on.click={orders.send(:ride_from(controls.watched))}>
         "Ride along"
       </button>
     }

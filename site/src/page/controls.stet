@@ -2,7 +2,6 @@
 import page
 import shading { Vec2, vec2 }
 import extra/gestures { Motion }
-import widgets/dialog
 import widgets/shortcuts
 import ../brush { Label, Patch, Reach }
 import ../camera { Camera }
@@ -10,11 +9,8 @@ import ../rules/district { District }
 import ../rules/grid { JunctionId }
 import ../rules/junction { Kind }
 import ../rules/movement { Heading }
-import ../rules/trips { Traffic }
-import ../run { Setup }
 import ../scene/layout
-import ../world { Order }
-import ./kept_runs
+import ./orders
 import ./readings
 
 pub table Pace | title: Str | factor: F64 {
@@ -25,7 +21,6 @@ pub table Pace | title: Str | factor: F64 {
 }
 
 pub var pace = Pace.normal
-pub var held_traffic: Traffic? = none
 
 // With no `paint`, a drag moves the map.
 pub var paint: Kind? = :sensing
@@ -62,7 +57,6 @@ fn labels_for_brush() -> List<Label> {
   })
 }
 
-var orders: List<Order> = []
 var pointers = gestures.Pointers()
 
 // What the latest press does until it lifts. One that Undo has ended does nothing more.
@@ -74,49 +68,22 @@ pub fn choose_paint(kind: Kind?) { @paint = kind }
 pub fn choose_reach(chosen: Reach) { @reach = chosen }
 pub fn move_camera(motion: Motion) { @camera.follow(motion) }
 
-pub fn hold_traffic(level: Traffic?) {
-  @held_traffic = level
-  send(:hold_traffic(level))
-}
-
-pub action run_again(setup: Setup) {
-  restart if running
-
-  // An order that's waiting for the next frame may yet change the layout, or the kept runs.
-  await until @orders.is_empty()
-  may_go_on = kept_runs.is_layout_safe(setup.painting)
-    or await dialog.confirm(
-      "Replace your paint?",
-      detail: "No kept run will have the city's present layout, so this paint will be lost.",
-      accept: "Run again anyway",
-      is_destructive: true,
-    )
-  if not may_go_on { return }
-
-  @held_traffic = setup.held_traffic
-  send(:run_again(setup))
-}
-
 pub fn undo() {
   // The readings don't yet know of any paint that's waiting for the next frame.
-  if not readings.can_undo and not @orders.any(order => order is :paint(_, _)) { return }
+  if not readings.can_undo and not orders.waiting.any(order => order is :paint(_, _)) { return }
   if @drag == :paints { @drag = :ended }
-  send(:undo)
+  orders.send(:undo)
 }
 
 pub fn resize_map(size: Vec2) {
   if @camera.screen != size { @camera.screen = size }
 }
 
-// An order waits here until the next frame.
-pub fn send(order: Order) { @orders.push(order) }
-pub fn take_orders() -> List<Order> { replace(edit @orders, []) }
-
 pub fn press(event: PointerEvent) {
   @pointers.press(event)
   is_painting = @paint is not none and event.button == 0 and @pointers.count() == 1
   @drag = if is_painting { :paints } else { :moves_map }
-  if is_painting { send(:begin_stroke) }
+  if is_painting { orders.send(:begin_stroke) }
   hover(event)
   @touched = aimed_at()
 
@@ -146,7 +113,7 @@ fn stroke(motion: Motion) {
   kind = @paint else return
   from = on_map(motion.x - motion.dx, motion.y - motion.dy)
   to = on_map(motion.x, motion.y)
-  for patch in @reach.along(from, to, labels_for_brush()) { send(:paint(patch, kind)) }
+  for patch in @reach.along(from, to, labels_for_brush()) { orders.send(:paint(patch, kind)) }
 }
 
 fn on_map(x: F64, y: F64) -> Vec2 { @camera.to_map(vec2(F32(x), F32(y))) }
@@ -178,8 +145,8 @@ fn dab(event: KeyEvent) {
   put_brush_on(aimed_at())
   kind = @paint else return
   is_in_drag = @drag == :paints and @pointers.count() == 1
-  if not event.repeat and not is_in_drag { send(:begin_stroke) }
-  send(:paint(@reach.around(@watched), kind))
+  if not event.repeat and not is_in_drag { orders.send(:begin_stroke) }
+  orders.send(:paint(@reach.around(@watched), kind))
 }
 
 fn put_brush_on(junction: JunctionId) {

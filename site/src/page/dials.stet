@@ -3,6 +3,7 @@ import icons { Icon }
 import ./compare { CompareButton }
 import ./controls { Pace }
 import ./keys
+import ./orders
 import ./readings
 
 table icon(pace: Pace) -> icons.Drawing {
@@ -13,7 +14,7 @@ table icon(pace: Pace) -> icons.Drawing {
 }
 
 pub view Dials() {
-  live traffic = controls.held_traffic else readings.wave
+  live traffic = orders.held_traffic else readings.wave
 
   <section aria-label="Traffic and time">
     <div class="spread">
@@ -22,8 +23,8 @@ pub view Dials() {
         <input
           type="checkbox"
           role="switch"
-          checked={controls.held_traffic is none}
-          on.change={controls.hold_traffic(if checked { none } else { @traffic })}
+          checked={orders.held_traffic is none}
+          on.change={orders.send(:hold_traffic(if checked { none } else { @traffic }))}
         />
         "Rising waves"
       </label>
@@ -34,7 +35,7 @@ pub view Dials() {
       min="0"
       max="150"
       value={@traffic}
-      on.input={controls.hold_traffic(value)}
+      on.input={orders.send(:hold_traffic(value))}
     />
     <div class="spread">
       <div class="segmented" role="group" aria-label="Pace">
@@ -53,7 +54,7 @@ pub view Dials() {
       <button
         class.primary={not readings.census.locked.is_empty()}
         data-tip="Begin again, with the junctions as you've painted them. A run that reached 0:50 is kept."
-        on.click={controls.send(:start_over)}
+        on.click={orders.send(:start_over)}
       >
         "Start over"
       </button>

@@ -10,6 +10,7 @@ import ../scene/shapes { Shot }
 import ../world { World }
 import ./controls
 import ./kept_runs
+import ./orders
 import ./overlay
 import ./readings
 
@@ -62,15 +63,15 @@ task play {
 }
 
 fn update(edit world: World, seconds: F64) {
-  (orders, ticks) = (controls.take_orders(), world.city.ticks)
+  (given, ticks) = (orders.take_all(), world.city.ticks)
   world.dry_paint(seconds)
-  for order in orders {
+  for order in given {
     if world.obey(order) is some(ended) { kept_runs.keep(ended) }
   }
 
-  if not orders.is_empty() { @painting.set(Painting.of(world.city)) }
+  if not given.is_empty() { @painting.set(Painting.of(world.city)) }
   world.advance(seconds * controls.pace.factor)
-  if orders.is_empty() and world.city.ticks == ticks { return }
+  if given.is_empty() and world.city.ticks == ticks { return }
 
   @is_scene_stale = true
   readings.read(world)

@@ -5,6 +5,7 @@ import ../painting { Painting }
 import ../rules/grid { JunctionId }
 import ../rules/census { Census }
 import ../rules/rush_hour
+import ../rules/trips { Traffic }
 import ../run { Run, Setup }
 import ../world { Sample, World }
 
@@ -14,6 +15,7 @@ pub var layout = Painting.first()
 pub var history: List<Sample> = []
 pub var inspection: Inspection? = none
 pub var can_undo = false
+pub var held_traffic: Traffic? = none
 
 // It's none unless the viewer is riding along with a car.
 pub var blocks_to_go: Size? = none
@@ -39,5 +41,6 @@ pub fn read(world: World) {
   if @history != world.history { @history = world.history }
   @layout = Painting.of(world.city)
   @can_undo = not world.strokes.latest.is_empty()
+  @held_traffic = world.held_traffic
   @wave = rush_hour.traffic_at(world.city.ticks)
 }

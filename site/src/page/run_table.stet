@@ -9,8 +9,8 @@ import ../rules/figures { Figures }
 import ../rules/grid
 import ../rules/junction { Kind }
 import ../run { Setup, Standing, Step }
-import ./controls
 import ./kept_runs { Entry }
+import ./run_again
 import ./scoreboard { trip_time_text }
 import ./toolbar
 
@@ -124,7 +124,7 @@ view Actions(row: Row) {
     <button
       class="small"
       aria-label="Run again: run {number}"
-      on.click={controls.run_again(row.setup)}
+      on.click={run_again.request(row.setup)}
     >
       "Run again"
     </button>
