@@ -43,7 +43,7 @@ claim before orders.send(order) {
 }
 
 view Page() {
-  <main class="dark" on.keydown={keys.press(event)}>
+  <main class="dark" on.keydown={keys.press_anywhere(event)}>
     <header>
       <h1>"Lights That Count Cars"</h1>
       <p>

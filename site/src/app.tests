@@ -288,3 +288,11 @@ test "each label that shows is on the map and clear of the others, with a GPU or
     }
   }
 }
+
+test "the page fits a phone" {
+  set_time_limit(8m)
+  tab = open_city()
+  tab.resize(360, 740)
+  wait(500ms)
+  expect not tab.overflows_horizontally(css("html")) and tab.bounding_box(map).width > 330
+}

@@ -1,5 +1,5 @@
 import ./brush { Reach }
-import ./page/controls { Pace }
+import ./page/choices { Pace }
 import ./rules/district { District }
 import ./rules/signal { Phase }
 

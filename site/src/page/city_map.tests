@@ -1,3 +1,4 @@
+import shading { vec2 }
 import test_tabs { BoundingBox, BrowserTab, becomes_true, css, wait }
 import ../brush { Reach }
 import ../painting { Painting }

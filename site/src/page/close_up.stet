@@ -2,7 +2,7 @@
 import browser
 import ../inspection { Inspection, Score }
 import ../rules/signal { Phase }
-import ./controls
+import ./aim
 import ./orders
 import ./player
 import ./readings
@@ -50,7 +50,7 @@ view RideButton() {
       <span>"{blocks.with_noun("block", "blocks")} to go"</span>
       <button class="small" on.click={orders.send(:end_ride)}>"Get out"</button>
     } else {
-      <button class="small" on.click={orders.send(:ride_from(controls.watched))}>
+      <button class="small" on.click={orders.send(:ride_from(aim.for_close_up))}>
         "Ride along"
       </button>
     }

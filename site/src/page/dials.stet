@@ -1,7 +1,7 @@
 // The controls for traffic and time.
 import icons { Icon }
 import ./compare { CompareButton }
-import ./controls { Pace }
+import ./choices { Pace }
 import ./keys
 import ./orders
 import ./readings
@@ -42,10 +42,10 @@ pub view Dials() {
         for pace in Pace.all {
           <button
             aria-label={pace.title}
-            aria-pressed={controls.pace == pace}
+            aria-pressed={choices.pace == pace}
             data-tip={pace.title}
             data-tip-keys={if pace == :paused { keys.hint(:pause_or_play) } else { none }}
-            on.click={controls.choose_pace(pace)}
+            on.click={choices.choose_pace(pace)}
           >
             <Icon name={icon(pace)}/>
           </button>

@@ -6,10 +6,11 @@ import ../scene/colors
 import ../scene/layout { center_of, pitch }
 import ../scene/marks { Mark }
 import ../world { World }
-import ./controls
+import ./aim
+import ./choices
 
 pub fn lens_center(world: World) -> Vec2 {
-  world.ride?.place(F32(world.progress)) else center_of(controls.watched)
+  world.ride?.place(F32(world.progress)) else center_of(aim.for_close_up)
 }
 
 pub fn for_map(world: World) -> List<Mark> {
@@ -30,8 +31,8 @@ fn route(world: World) -> List<Mark> {
 }
 
 fn brush_outline() -> List<Mark> {
-  (some(kind), some(junction)) = (controls.paint, controls.under_brush()) else return []
-  [Mark { ..around(controls.reach.around(junction), kind), wash: 0.03 }]
+  (some(kind), some(junction)) = (choices.paint, aim.for_brush()) else return []
+  [Mark { ..around(choices.reach.around(junction), kind), wash: 0.03 }]
 }
 
 fn wet_paint(world: World) -> List<Mark> {

@@ -8,7 +8,8 @@ import ../painting { Painting }
 import ../scene/scene { Scene }
 import ../scene/shapes { Shot }
 import ../world { World }
-import ./controls
+import ./aim
+import ./choices
 import ./kept_runs
 import ./orders
 import ./overlay
@@ -53,7 +54,7 @@ task play {
     if @has_gpu != true { continue }
 
     update(edit world, seconds)
-    readings.inspect(world, controls.watched)
+    readings.inspect(world, aim.for_close_up)
     if replace(edit @is_scene_stale, false) { scene = Scene.of(world.city, world.parking) }
     if scene is some(current) {
       draw_map(current, world, F32(now / 1000))
@@ -70,7 +71,7 @@ fn update(edit world: World, seconds: F64) {
   }
 
   if not given.is_empty() { @painting.set(Painting.of(world.city)) }
-  world.advance(seconds * controls.pace.factor)
+  world.advance(seconds * choices.pace.factor)
   if given.is_empty() and world.city.ticks == ticks { return }
 
   @is_scene_stale = true
@@ -79,8 +80,8 @@ fn update(edit world: World, seconds: F64) {
 
 fn draw_map(scene: Scene, world: World, time: F32) {
   canvas = @map else return
-  controls.resize_map(fit(canvas))
-  shot = shot_of(controls.camera.area(), canvas, time)
+  choices.resize_map(fit(canvas))
+  shot = shot_of(choices.camera.area(), canvas, time)
   scene.draw(canvas, shot, F32(world.progress), overlay.for_map(world))
 }
 

@@ -2,9 +2,10 @@
 import icons { Icon }
 import ../brush { Reach }
 import ../rules/junction { Kind }
-import ./controls
+import ./choices
 import ./keys
 import ./readings
+import ./undo
 
 pub table title(kind: Kind) -> Str {
   :timed      => "Timed lights"
@@ -30,10 +31,10 @@ pub view Toolbar() {
       for kind in Kind.all {
         <button
           class="paint {kind.name}"
-          aria-pressed={controls.paint == kind}
+          aria-pressed={choices.paint == kind}
           data-tip={explanation(kind)}
           data-tip-keys={keys.hint(:choose(kind))}
-          on.click={controls.choose_paint(kind)}
+          on.click={choices.choose_paint(kind)}
         >
           <Icon name={icon(kind)}/>
           {title(kind)}
@@ -41,10 +42,10 @@ pub view Toolbar() {
       }
       <button
         class="paint"
-        aria-pressed={controls.paint is none}
+        aria-pressed={choices.paint is none}
         data-tip="Drag the map. The right button or two fingers can always do that."
         data-tip-keys={keys.hint(:choose(none))}
-        on.click={controls.choose_paint(none)}
+        on.click={choices.choose_paint(none)}
       >
         <Icon name={icons.hand}/>
         "Move"
@@ -54,7 +55,7 @@ pub view Toolbar() {
       <small class="muted">"Brush"</small>
       <div class="segmented" role="group" aria-label="Brush size">
         for reach in Reach.all {
-          <button aria-pressed={controls.reach == reach} on.click={controls.choose_reach(reach)}>
+          <button aria-pressed={choices.reach == reach} on.click={choices.choose_reach(reach)}>
             {reach.title}
           </button>
         }
@@ -63,7 +64,7 @@ pub view Toolbar() {
         disabled={not readings.can_undo}
         data-tip="Take back the latest stroke."
         data-tip-keys={keys.hint(:undo)}
-        on.click={controls.undo()}
+        on.click={undo.request()}
       >
         <Icon name={icons.undo_2}/>
         "Undo"
