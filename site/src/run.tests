@@ -1,8 +1,6 @@
-import ./brush { Reach }
+import ./playing { counts_of, play_until, whole_city }
 import ./rules/junction { Kind }
 import ./world { World }
-
-const whole_city = Reach.city.around(0)
 
 fn all_of(kind: Kind, held_traffic: Traffic?) -> World {
   var world = World()
@@ -10,10 +8,6 @@ fn all_of(kind: Kind, held_traffic: Traffic?) -> World {
   world.obey(:hold_traffic(held_traffic))
   world.obey(:start_over)
   world
-}
-
-fn play_until(edit world: World, seconds: Int, frame: F64 = 0.125) {
-  while world.run.seconds < seconds { world.advance(frame) }
 }
 
 test "runs at one level want the same trips however they're painted, and account for them all" {
@@ -43,8 +37,7 @@ test "in light traffic a quicker layout has fewer arrived, since more of its dri
   play_until(edit round, 300)
   play_until(edit timed, 300)
   (quick, slow) = (round.city.figures, timed.city.figures)
-  expect [quick.wanted, quick.put_off, quick.shut_in, quick.out, quick.arrived]
-    == [76_326, 0, 13_972, 3550, 58_804]
+  expect counts_of(quick) == [76_326, 0, 13_972, 3550, 58_804]
   expect quick.tenths_per_trip() == 166 and slow.tenths_per_trip() is some(tenths) and tenths > 250
   expect slow.arrived > quick.arrived and slow.shut_in < quick.shut_in
   expect round.run.locks.is_empty() and timed.run.locks.is_empty()

@@ -1,20 +1,14 @@
 import random
 import ./brush { Reach }
 import ./painting { Painting }
+import ./playing { counts_of, play_until, whole_city }
 import ./rules/district { District }
-import ./rules/figures { Figures }
 import ./run { Lock, Standing }
 import ./world { World }
-
-const whole_city = Reach.city.around(0)
 
 fn dab(edit world: World, reach: Reach, id: JunctionId, kind: Kind) {
   world.obey(:begin_stroke)
   world.obey(:paint(reach.around(id), kind))
-}
-
-fn play_until(edit world: World, seconds: Int) {
-  while world.run.seconds < seconds { world.advance(0.125) }
 }
 
 test "a slip that's undone in the same pause leaves the figures of a run that was left alone" {
@@ -137,10 +131,6 @@ fn undone_run(kind: Kind, undo_at: Int) -> Standing {
   world.obey(:undo)
   play_until(edit world, 120)
   world.run.at(120) else panic("it should have got here")
-}
-
-fn counts_of(figures: Figures) -> [Int; 5] {
-  [figures.wanted, figures.put_off, figures.shut_in, figures.out, figures.arrived]
 }
 
 test "lights that come back after ten seconds as roundabouts give these figures" {

@@ -1,5 +1,6 @@
 import ./brush { Reach }
 import ./page/choices { Pace }
+import ./playing { play_until }
 import ./rules/district { District }
 import ./rules/signal { Phase }
 
@@ -109,6 +110,11 @@ test "paint elsewhere doesn't retime a timed light in the next run" {
   expect Set.of(far.filter_map(id => swapped[id])).size > 40
 }
 
+// The kind of each district that has locked, in the order that they did.
+fn kinds_locked(world: World) -> List<Kind> {
+  world.run.locks.map(lock => world.city.junctions[lock.place.junction_at(0, 0)].kind())
+}
+
 test "left alone, the city does what README.md opens by saying" {
   set_time_limit(4m)
   var world = World()
@@ -117,8 +123,10 @@ test "left alone, the city does what README.md opens by saying" {
   expect 17_000 < world.city.figures.out < 19_000
   expect speeds[Int(Kind.roundabout)] == speeds.max()
 
+  play_until(edit world, 150)
+  expect kinds_locked(world).count(kind => kind == :timed) == 4
+  expect not kinds_locked(world).has(:sensing) and world.city.figures.out > 20_000
+
   while world.run.locks.size < 8 { world.tick() }
-  kinds = world.run.locks.map(lock => world.city.junctions[lock.place.junction_at(0, 0)].kind())
-  expect kinds == List.filled(4, Kind.timed) + List.filled(4, Kind.roundabout)
-  expect world.run.locks[3].at <= 150
+  expect kinds_locked(world) == List.filled(4, Kind.timed) + List.filled(4, Kind.roundabout)
 }

@@ -1,6 +1,5 @@
 import ./district { District }
 import ./grid { LaneId }
-import ./rush_hour
 
 fn mixed_city() -> City { City(1, id => Kind.all[Int(district.containing(id)) % 3]) }
 
@@ -113,6 +112,18 @@ test "timed lights that are painted together don't all change together" {
   expect Set.of(block.map(id => city.junctions[id].signal()?.phase)).size == 4
 }
 
+// A slow model of how long each junction's cars will take to leave it, which goes by their routes.
+fn ticks_until_empty(streets: Streets) -> List<Int> {
+  var waits = List.filled(grid.junction_count, 0)
+  for car in streets.lanes.flat_map(lane => lane.cars) {
+    if car.leg == 0 or car.spot < 10 { continue }
+    edit wait = waits[grid.junction_of(car.route[car.leg - 1])]
+    wait = max(wait, car.spot - 9)
+  }
+
+  waits
+}
+
 test "a light comes back just as far through its phase, and waits only for what's in its way" {
   set_time_limit(120s)
   var city = City(1, _ => :timed)
@@ -128,11 +139,10 @@ test "a light comes back just as far through its phase, and waits only for what'
   })
 
   // This goes by the cars' routes and by the lights that were seen, which `restore` doesn't.
-  var waits = List.filled(grid.junction_count, 0)
-  for car in city.streets.lanes.flat_map(lane => lane.cars) {
-    if kind != :roundabout or car.leg == 0 or car.spot < 10 { continue }
-    edit wait = waits[grid.junction_of(car.route[car.leg - 1])]
-    wait = max(wait, car.spot - 9)
+  var waits = if kind == :roundabout {
+    ticks_until_empty(city.streets)
+  } else {
+    List.filled(grid.junction_count, 0)
   }
 
   for ago, junctions in recent[..3] {
@@ -178,13 +188,7 @@ test "a roundabout that comes back later is closed just while there are cars ins
   ticks = each(11, 30)
   slip(edit city, :sensing, (edit painted) => run(edit painted, 100, ticks))
 
-  var waits = List.filled(grid.junction_count, 0)
-  for car in city.streets.lanes.flat_map(lane => lane.cars) {
-    if car.leg == 0 or car.spot < 10 { continue }
-    edit wait = waits[grid.junction_of(car.route[car.leg - 1])]
-    wait = max(wait, car.spot - 9)
-  }
-
+  waits = ticks_until_empty(city.streets)
   expect waits.has(0) and waits.has(5)
   for id, wait in waits {
     :roundabout(circle) = city.junctions[id] else panic("it should be a roundabout")
@@ -227,17 +231,6 @@ test "in heavy traffic every ring is found once, and so is every stuck lane" {
   }
 
   expect city.gridlock.rings.size >= 3
-}
-
-test "in the first rush hour, timed lights lock up and sensing lights keep moving" {
-  set_time_limit(120s)
-  var city = mixed_city()
-  for tick in 0..900 { city.step(rush_hour.traffic_at(tick)) }
-
-  locked = District.all.filter(place => city.gridlock.has_ring_in(place))
-  kinds = locked.map(place => city.junctions[place.junction_at(0, 0)].kind())
-  expect kinds.count(kind => kind == :timed) >= 3 and not kinds.has(:sensing)
-  expect city.streets.car_count() > 20_000
 }
 
 // Takes a step, and returns the routes of the cars that set out in it.
