@@ -4,7 +4,8 @@ import test_tabs { BrowserTab, TestColor, becomes_true, css, open_tab, wait }
 import ./brush { Reach }
 import ./page/toolbar
 import ./page/visits {
-  color_on_map, kind_shown, look, map, open_city, pause_with_twin, point_on_map,
+  click_on_map, color_on_map, drag_through, kind_shown, look, map, open_city, pause_with_twin,
+  pixel_of, point_on_map,
 }
 import ./rules/census { Tally }
 import ./rules/district { District }
@@ -29,10 +30,7 @@ test "the map shows each junction's kind, and a drag repaints those under it" {
     == [:timed, :sensing, :roundabout]
 
   tab.click("Roundabouts")
-  point_on_map(tab, vec2(15, 60))
-  tab.pointer_down()
-  point_on_map(tab, vec2(60, 60))
-  tab.pointer_up()
+  drag_through(tab, [pixel_of(vec2(15, 60)), pixel_of(vec2(60, 60))])
   point_on_map(tab, vec2(180, 60))
   look(tab)
   wet = color_on_map(tab, vec2(34, 64))
@@ -192,9 +190,7 @@ test "with the slider at 0 the streets empty, and starting over fills them" {
 test "the paint and the cars outlast the loss of the GPU" {
   set_time_limit(16m)
   tab = open_city()
-  point_on_map(tab, vec2(0, 0))
-  tab.pointer_down()
-  tab.pointer_up()
+  click_on_map(tab, vec2(0, 0))
   point_on_map(tab, vec2(100, 100))
   wait(1s)
   tab.click("Pause")
@@ -227,9 +223,7 @@ test "every stroke is kept, whatever happens to the tab between them" {
     twin.obey(:paint(reach.around(id), kind))
     tab.click(toolbar.title(kind))
     tab.click(reach.title)
-    point_on_map(tab, layout.center_of(id))
-    tab.pointer_down()
-    tab.pointer_up()
+    click_on_map(tab, layout.center_of(id))
     wait(250ms)
 
     match mishap {
@@ -269,24 +263,6 @@ test "saved paint that doesn't fit is ignored, and full storage doesn't stop the
 test "without WebGPU, the page says so, and labels no districts" {
   tab = open_tab("/")
   expect tab.is_visible("This page needs WebGPU.") and tab.count(css(".district")) == 0
-}
-
-test "each label that shows is on the map and clear of the others, with a GPU or without" {
-  set_time_limit(16m)
-  has_gpu = each(true, false)
-  tab = if has_gpu { open_city() } else { open_tab("/") }
-  for (width, height) in [(1280, 800), (1920, 1080), (1024, 600), (768, 1024), (390, 800)] {
-    tab.resize(width, height)
-    wait(500ms)
-    expect tab.count(css(".district")) == if has_gpu { 12 } else { 0 }
-    if not has_gpu { continue }
-
-    (frame, labels) = (tab.bounding_box(map), tab.bounding_boxes(css(".district")))
-    for i, label in labels {
-      expect frame.x <= label.x and label.x + label.width <= frame.x + frame.width
-      expect label.overlaps(frame) and not labels[..i].any(other => other.overlaps(label))
-    }
-  }
 }
 
 test "the page fits a phone" {

@@ -1,6 +1,7 @@
 import random
 import test_tabs { css, wait }
-import ./visits { map, open_city }
+import ../painting { Painting }
+import ./visits { map, open_city, painted }
 
 with test_tabs
 
@@ -12,6 +13,27 @@ test "zooming out under a still pointer moves the close-up to the junction that'
   tab.press("0")
   wait(250ms)
   expect tab.texts(css(".lens h2")) == ["Roundabouts in Salt Quay"]
+}
+
+test "the wheel zooms in on the junction under the pointer, and paints nothing" {
+  set_time_limit(8m)
+  tab = open_city()
+  for target in ["Pause", "City"] { tab.click(target) }
+
+  // A test can only turn the wheel at the middle of the map.
+  tab.hover(map)
+  wait(250ms)
+  (labels, close_up) = (tab.bounding_boxes(css(".district")), tab.texts(css(".close-up")))
+  expect close_up[0].contains("Timed lights in Lantern Hill") and tab.is_disabled("Zoom out")
+
+  tab.scroll_by(map, 0, -300)
+  wait(250ms)
+  expect tab.bounding_boxes(css(".district")) != labels and not tab.is_disabled("Zoom out")
+  expect tab.texts(css(".close-up")) == close_up
+
+  tab.click("Show all")
+  expect painted(tab) == Painting.first() and tab.is_disabled("Undo")
+  expect tab.bounding_boxes(css(".district")) == labels
 }
 
 test "however the view changes, the close-up is what pointing afresh would give" {

@@ -2,9 +2,7 @@ import test_tabs { BrowserTab, css, role, wait }
 import ../made_up { crowded_logbook, logbook_of, steady_run }
 import ../painting { Painting }
 import ../run { Lock, Setup }
-import ./visits {
-  counts, is_asking, map, open_city, open_with_runs, play_until, point_in, time_shown,
-}
+import ./visits { counts, is_asking, map, open_city, open_with_runs, paint, play_until, time_shown }
 
 with test_tabs
 
@@ -123,14 +121,6 @@ test "running again brings back a run's first layout and traffic, and repeats it
   expect pictured(tab, 2) == [288, 288, 288]
 }
 
-// It leaves no time for a frame.
-fn paint_northgate(tab: BrowserTab, paint: Str) {
-  for target in ["District", paint] { tab.click(target) }
-  point_in(tab, :northgate)
-  tab.pointer_down()
-  tab.pointer_up()
-}
-
 test "running again asks before it loses paint, and Escape changes nothing" {
   set_time_limit(8m)
   tab = open_city()
@@ -138,8 +128,7 @@ test "running again asks before it loses paint, and Escape changes nothing" {
   tab.click("Start over")
   wait(250ms)
   play_until(tab, "0:50")
-  paint_northgate(tab, "Sensing lights")
-  wait(250ms)
+  paint(tab, :district, :sensing, [:northgate])
   for target in ["Compare runs", "Run again: run 1"] { tab.click(target) }
   expect is_asking(tab)
 
@@ -150,8 +139,7 @@ test "running again asks before it loses paint, and Escape changes nothing" {
   for target in ["Close", "Undo"] { tab.click(target) }
   expect counts(tab) == [288, 288, 288]
 
-  paint_northgate(tab, "Sensing lights")
-  wait(250ms)
+  paint(tab, :district, :sensing, [:northgate])
   tab.click("Compare runs")
   tab.press_in("Run again: run 1", "enter")
   tab_to(tab, "Run again anyway")
@@ -171,7 +159,7 @@ test "running again only asks about a run's first layout while that run is too s
   expect not is_asking(tab)
 
   tab.click("Close")
-  paint_northgate(tab, "Sensing lights")
+  paint(tab, :district, :sensing, [:northgate], has_frames: false)
   tab.click("Start over")
   wait(250ms)
   for target in ["Compare runs", "Run again: run 1"] { tab.click(target) }
@@ -291,7 +279,7 @@ test "running again only changes the traffic setting once it has had a yes" {
   tab.click("Start over")
   wait(250ms)
   play_until(tab, "0:50")
-  paint_northgate(tab, "Sensing lights")
+  paint(tab, :district, :sensing, [:northgate], has_frames: false)
   tab.type("Traffic", "60")
   for target in ["Compare runs", "Run again: run 1"] { tab.click(target) }
   wait(250ms)
@@ -315,7 +303,7 @@ test "with the GPU lost, running again waits for the paint before it asks" {
   wait(250ms)
   tab.lose_gpu(missing_for: 3s)
   wait(250ms)
-  paint_northgate(tab, "Sensing lights")
+  paint(tab, :district, :sensing, [:northgate], has_frames: false)
   for target in ["Compare runs", "Run again: run 1"] { tab.click(target) }
   wait(2s)
   expect not is_asking(tab)

@@ -3,7 +3,7 @@ import test_tabs { css, open_tab, wait }
 import ../brush { Reach }
 import ../rules/district { District }
 import ../scene/layout
-import ./visits { map, open_city, point_on_map }
+import ./visits { click_on_map, map, open_city }
 
 with test_tabs
 
@@ -43,9 +43,7 @@ test "keys and a mouse paint, watch and ride from any junction alike, with each 
       to = rng.below(grid.junction_count)
       by_mouse.press(paint_key)
       by_mouse.click(size.title)
-      point_on_map(by_mouse, layout.center_of(to))
-      by_mouse.pointer_down()
-      by_mouse.pointer_up()
+      click_on_map(by_mouse, layout.center_of(to))
 
       by_keys.press(paint_key)
       by_keys.press_in(size.title, "enter")

@@ -1,7 +1,7 @@
-import test_tabs { BrowserTab, css, open_blank_tab, wait }
+import test_tabs { BrowserTab, css, wait }
 import ../painting { Painting }
 import ../rules/district { District }
-import ./visits { counts, kind_shown, look, map, open_city, painted, play_until, point_in }
+import ./visits { counts, kind_shown, look, map, open_city, paint, painted, play_until, point_in }
 
 with test_tabs
 
@@ -11,21 +11,7 @@ fn open_paused() -> BrowserTab {
   tab
 }
 
-fn drag(tab: BrowserTab, reach: Reach, kind: Kind, places: [District]) {
-  tab.click(reach.title)
-  tab.click(title(kind))
-  point_in(tab, places[0])
-  tab.pointer_down()
-  for place in places[1..] {
-    wait(250ms)
-    point_in(tab, place)
-  }
-
-  tab.pointer_up()
-  wait(250ms)
-}
-
-fn paint_city(tab: BrowserTab, kind: Kind) { drag(tab, :city, kind, [:old_town]) }
+fn paint_city(tab: BrowserTab, kind: Kind) { paint(tab, :city, kind, [:old_town]) }
 
 test "Undo brings back the opening layout, on the roofs too, and is disabled before and after" {
   set_time_limit(8m)
@@ -51,7 +37,7 @@ test "Undo brings back the opening layout, on the roofs too, and is disabled bef
 test "a whole drag is one stroke, and strokes are undone from the latest back" {
   set_time_limit(8m)
   tab = open_paused()
-  drag(tab, :district, :roundabout, [:northgate, :old_town, :clockhouse])
+  paint(tab, :district, :roundabout, [:northgate, :old_town, :clockhouse])
   expect counts(tab) == [216, 216, 432]
   paint_city(tab, :timed)
   tab.click("Undo")
@@ -64,7 +50,7 @@ test "a whole drag is one stroke, and strokes are undone from the latest back" {
 test "a stroke that changes nothing doesn't count" {
   set_time_limit(8m)
   tab = open_paused()
-  for place in [District.northgate, District.old_town] { drag(tab, :district, :sensing, [place]) }
+  for place in [District.northgate, District.old_town] { paint(tab, :district, :sensing, [place]) }
   expect counts(tab) == [216, 360, 288]
   tab.click("Undo")
   expect painted(tab) == Painting.first() and tab.is_disabled("Undo")
@@ -105,7 +91,7 @@ test "a run with an undone slip has the figures of one that was left alone, but 
 test "a reload, starting over and running again keep the paint, and leave nothing to undo" {
   set_time_limit(32m)
   tab = open_paused()
-  drag(tab, :district, :sensing, [:northgate])
+  paint(tab, :district, :sensing, [:northgate])
   paint_city(tab, :roundabout)
   tab.click("Undo")
   wait(250ms)
@@ -184,12 +170,7 @@ test "with nothing to take back a drag goes on, and an Enter that's in it or hel
 
 test "the button is in view and covers nothing, and one tap takes back a finger's drag" {
   set_time_limit(8m)
-  tab = open_blank_tab()
-  tab.add_touch_screen()
-  tab.add_gpu()
-  tab.set_frame_rate(4)
-  tab.set_gpu_drawing(false)
-  tab.visit("/")
+  tab = open_city(has_touch: true)
   for (width, height) in [(1366, 800), (390, 844)] {
     tab.resize(width, height)
     wait(500ms)

@@ -2,12 +2,14 @@
 import json
 import shading { Vec2, vec2 }
 import test_tabs { BrowserTab, TestColor, css, open_blank_tab, wait }
+import ../brush { Reach }
 import ../logbook { Logbook }
 import ../painting { Painting }
 import ../rules/district { District }
 import ../rules/junction { Kind }
 import ../scene/layout
 import ../world { World }
+import ./toolbar
 
 pub const map = css("#map")
 
@@ -55,9 +57,13 @@ pub fn look(tab: BrowserTab) {
   tab.set_gpu_drawing(false)
 }
 
-// Before any zoom, the whole city fits at two pixels to a unit, with a margin of 15 units.
+// Where a place is on the map's canvas. Before any zoom, the whole city fits at two pixels to a
+// unit, with a margin of 15 units.
+pub fn pixel_of(at: Vec2) -> (F64, F64) { (F64(at.x + 15) * 2, F64(at.y + 15) * 2) }
+
 pub fn color_on_map(tab: BrowserTab, at: Vec2) -> TestColor {
-  tab.color_at(map, F64(at.x + 15) * 2, F64(at.y + 15) * 2)
+  (x, y) = pixel_of(at)
+  tab.color_at(map, x, y)
 }
 
 // Goes by the color of the roof to the junction's southeast.
@@ -69,7 +75,8 @@ pub fn kind_shown(tab: BrowserTab, column: F32, row: F32) -> Kind? {
 }
 
 pub fn point_on_map(tab: BrowserTab, at: Vec2) {
-  tab.point_at(map, F64(at.x + 15) * 2, F64(at.y + 15) * 2)
+  (x, y) = pixel_of(at)
+  tab.point_at(map, x, y)
 }
 
 // The paint that would outlast a reload, once the next frame has carried out the orders.
@@ -84,8 +91,33 @@ pub fn counts(tab: BrowserTab) -> List<Int> {
   Kind.all.map(kind => kinds.count(each => each == kind))
 }
 
-pub fn point_in(tab: BrowserTab, place: District) {
-  point_on_map(tab, layout.center_of(place.junction_at(4, 4)))
+fn middle_of(place: District) -> Vec2 { layout.center_of(place.junction_at(4, 4)) }
+
+pub fn point_in(tab: BrowserTab, place: District) { point_on_map(tab, middle_of(place)) }
+
+// Presses the mouse at the first of these pixels, and lifts it at the last. If it `has_frames`, one
+// comes after each pixel.
+pub fn drag_through(tab: BrowserTab, pixels: [(F64, F64)], has_frames: Bool = false) {
+  for i, (x, y) in pixels {
+    tab.point_at(map, x, y)
+    if i == 0 { tab.pointer_down() }
+    if i == pixels.size - 1 { tab.pointer_up() }
+    if has_frames { wait(250ms) }
+  }
+}
+
+pub fn click_on_map(tab: BrowserTab, at: Vec2) { drag_through(tab, [pixel_of(at)]) }
+
+// Chooses a brush, and draws one stroke through the middles of these districts.
+pub fn paint(
+  tab: BrowserTab,
+  reach: Reach,
+  kind: Kind,
+  places: [District],
+  has_frames: Bool = true,
+) {
+  for target in [reach.title, toolbar.title(kind)] { tab.click(target) }
+  drag_through(tab, places.map(place => pixel_of(middle_of(place))), has_frames: has_frames)
 }
 
 // Pauses the page, and returns a world that's at the same moment. It has the same seed, so the

@@ -1,19 +1,44 @@
-import shading { vec2 }
-import test_tabs { BoundingBox, BrowserTab, becomes_true, css, wait }
+import test_tabs { BoundingBox, BrowserTab, becomes_true, css, open_tab, wait }
 import ../brush { Reach }
 import ../painting { Painting }
 import ../rules/junction { Kind }
 import ./toolbar
-import ./visits { color_on_map, counts, look, map, open_city, painted }
+import ./visits { color_on_map, counts, drag_through, look, map, open_city, painted }
 
 with test_tabs
+
+// Each label is on the map, and clear of the others, by `margin` pixels at its sides.
+fn expect_labels_in_place(tab: BrowserTab, margin: F64 = 0.0) {
+  (frame, labels) = (tab.bounding_box(map), tab.bounding_boxes(css(".district")))
+  for i, label in labels {
+    expect frame.x <= label.x and label.x + label.width <= frame.x + frame.width
+    wider = BoundingBox { ..label, x: label.x - margin, width: label.width + 2 * margin }
+    expect label.overlaps(frame) and not labels[..i].any(other => other.overlaps(wider))
+  }
+}
+
+fn lock_every_district(tab: BrowserTab) {
+  tab.type("Traffic", "150")
+  for target in ["Timed lights", "City", map, "Start over", "Fast"] { tab.click(target) }
+  expect becomes_true(2m, () => tab.count(css(".district.locked")) == 12)
+}
+
+test "each label that shows is on the map and clear of the others, with a GPU or without" {
+  set_time_limit(16m)
+  has_gpu = each(true, false)
+  tab = if has_gpu { open_city() } else { open_tab("/") }
+  for (width, height) in [(1280, 800), (1920, 1080), (1024, 600), (768, 1024), (390, 800)] {
+    tab.resize(width, height)
+    wait(500ms)
+    expect tab.count(css(".district")) == if has_gpu { 12 } else { 0 }
+    if has_gpu { expect_labels_in_place(tab) }
+  }
+}
 
 test "the labels of twelve locked districts are on the map, and clear of each other" {
   set_time_limit(16m)
   tab = open_city()
-  tab.type("Traffic", "150")
-  for target in ["Timed lights", "City", map, "Start over", "Fast"] { tab.click(target) }
-  expect becomes_true(2m, () => tab.count(css(".district.locked")) == 12)
+  lock_every_district(tab)
   tab.click("Pause")
 
   // The last ring's toast mustn't lie over the comparison.
@@ -27,15 +52,9 @@ test "the labels of twelve locked districts are on the map, and clear of each ot
   ] {
     tab.resize(width, height)
     wait(500ms)
-    (frame, labels) = (tab.bounding_box(map), tab.bounding_boxes(css(".district.locked")))
-    for i, label in labels {
-      expect frame.x <= label.x and label.x + label.width <= frame.x + frame.width
-      expect label.overlaps(frame)
 
-      // A later time has another digit.
-      wider = BoundingBox { ..label, x: label.x - 8, width: label.width + 16 }
-      expect not labels[..i].any(other => other.overlaps(wider))
-    }
+    // A later time has another digit.
+    expect_labels_in_place(tab, margin: 8)
   }
 }
 
@@ -45,10 +64,27 @@ fn box_on_map(tab: BrowserTab, target: Str) -> BoundingBox {
   BoundingBox { ..box, x: box.x - frame.x, y: box.y - frame.y }
 }
 
+type Hand = mouse | finger | drag | enter
+
+// A drag goes on sideways, to `drag_to`.
+fn paint_at(tab: BrowserTab, hand: Hand, x: F64, y: F64, drag_to: F64 = 0.0) {
+  match hand {
+    :mouse => drag_through(tab, [(x, y)])
+    :drag => drag_through(tab, [(x, y), (drag_to, y)])
+    :finger => {
+      tab.finger_down(map, x, y)
+      tab.finger_up()
+    }
+    :enter => {
+      tab.point_at(map, x, y)
+      tab.press_in(map, "enter")
+    }
+  }
+}
+
 fn tap_name(tab: BrowserTab, place: District) {
   name = box_on_map(tab, css(".district b", text: place.title))
-  tab.finger_down(map, name.x + name.width / 2, name.y + name.height / 2)
-  tab.finger_up()
+  paint_at(tab, :finger, name.x + name.width / 2, name.y + name.height / 2)
 }
 
 fn repainted(take painting: Painting, place: District, kind: Kind) -> Painting {
@@ -93,22 +129,6 @@ test "at the top edge of a locked district's label, the brush outlines that dist
   expect counts(tab) == [216, 360, 288]
 }
 
-type Hand = mouse | finger | drag | enter
-
-fn paint_at(tab: BrowserTab, hand: Hand, x: F64, y: F64, drag_to: F64) {
-  if hand == :finger {
-    tab.finger_down(map, x, y)
-    tab.finger_up()
-    return
-  }
-
-  tab.point_at(map, x, y)
-  if hand == :enter { return tab.press_in(map, "enter") }
-  tab.pointer_down()
-  if hand == :drag { tab.point_at(map, drag_to, y) }
-  tab.pointer_up()
-}
-
 // Each label that's in view gets the next kind, at a point that goes round its corners and edges.
 fn paint_by_labels(tab: BrowserTab, edit turn: Int) {
   (frame, buttons) = (tab.bounding_box(map), tab.bounding_boxes(css(".map button")))
@@ -126,7 +146,7 @@ fn paint_by_labels(tab: BrowserTab, edit turn: Int) {
       y = box.y + [0.1, 0.1, box.height / 4, box.height / 2, box.height - 0.1][turn % 5]
       kind = Kind.all[(Int(before.kinds[place.junction_at(0, 0)]) + 1) % 3]
       tab.press(kind.name.first_bytes(1))
-      paint_at(tab, hand, x, y, box.x + box.width / 4)
+      paint_at(tab, hand, x, y, drag_to: box.x + box.width / 4)
       expected = repainted(expected, place, kind)
     }
 
@@ -140,10 +160,8 @@ fn zoom_in_on(tab: BrowserTab, target: Str) {
   for _ in 0..3 {
     tab.press_in(map, "+")
     (frame, box) = (tab.bounding_box(map), box_on_map(tab, target))
-    tab.point_at(map, frame.width / 2, frame.height / 2)
-    tab.pointer_down()
-    tab.point_at(map, frame.width - box.x, frame.height - box.y)
-    tab.pointer_up()
+    middle = (frame.width / 2, frame.height / 2)
+    drag_through(tab, [middle, (frame.width - box.x, frame.height - box.y)])
   }
 }
 
@@ -151,12 +169,7 @@ test "every point of a label counts as its district, by any hand, at any zoom, l
   set_time_limit(32m)
   tab = open_city(has_touch: true)
   is_locked = each(false, true)
-  if is_locked {
-    tab.type("Traffic", "150")
-    for target in ["Timed lights", "City", map, "Start over", "Fast"] { tab.click(target) }
-    expect becomes_true(2m, () => tab.count(css(".district.locked")) == 12)
-  }
-
+  if is_locked { lock_every_district(tab) }
   for target in ["Pause", "District"] { tab.click(target) }
   expect becomes_true(1m, () => tab.count(css(".toast")) == 0)
   var turn = 0
@@ -187,7 +200,7 @@ test "beside a label, or with another brush, it's still the map underneath that 
     (Reach.district, box.x + box.width + 1, top),
   ] {
     tab.click(reach.title)
-    paint_at(tab, :mouse, x, y, x)
+    paint_at(tab, :mouse, x, y)
     var expected = Painting.first()
     for id in reach.around(District.old_town.junction_at(4, 7)).junctions() {
       expected.kinds[id] = :timed
@@ -210,25 +223,4 @@ test "over the top of a label, the close-up and the District brush go by differe
   tab.pointer_down()
   tab.pointer_up()
   expect counts(tab) == [360, 288, 216]
-}
-
-test "the wheel zooms in on the junction under the pointer, and paints nothing" {
-  set_time_limit(8m)
-  tab = open_city()
-  for target in ["Pause", "City"] { tab.click(target) }
-
-  // A test can only turn the wheel at the middle of the map.
-  tab.hover(map)
-  wait(250ms)
-  (labels, close_up) = (tab.bounding_boxes(css(".district")), tab.texts(css(".close-up")))
-  expect close_up[0].contains("Timed lights in Lantern Hill") and tab.is_disabled("Zoom out")
-
-  tab.scroll_by(map, 0, -300)
-  wait(250ms)
-  expect tab.bounding_boxes(css(".district")) != labels and not tab.is_disabled("Zoom out")
-  expect tab.texts(css(".close-up")) == close_up
-
-  tab.click("Show all")
-  expect painted(tab) == Painting.first() and tab.is_disabled("Undo")
-  expect tab.bounding_boxes(css(".district")) == labels
 }
