@@ -75,7 +75,7 @@ fn sidewalks_beside(lanes: [LaneId]) -> List<Vec2> {
 }
 
 test "just the blocks of rings are outlined in red, from when they lock until the city starts over" {
-  set_time_limit(64m)
+  set_time_limit(64m)  // It plays until districts lock, and reads every sidewalk three times.
   tab = open_city()
   opened = Clock.now()
   look(tab)
@@ -266,7 +266,7 @@ test "without WebGPU, the page says so, and labels no districts" {
 }
 
 test "the page fits a phone" {
-  set_time_limit(8m)
+  set_time_limit(16m)
   tab = open_city()
   tab.resize(360, 740)
   wait(500ms)

@@ -6,7 +6,7 @@ import ./visits { map, open_city, painted }
 with test_tabs
 
 test "zooming out under a still pointer moves the close-up to the junction that's now there" {
-  set_time_limit(8m)
+  set_time_limit(16m)
   tab = open_city()
   for _ in 0..3 { tab.press_in(map, "+") }
   tab.point_at(map, 900, 600)
@@ -16,7 +16,7 @@ test "zooming out under a still pointer moves the close-up to the junction that'
 }
 
 test "the wheel zooms in on the junction under the pointer, and paints nothing" {
-  set_time_limit(8m)
+  set_time_limit(16m)
   tab = open_city()
   for target in ["Pause", "City"] { tab.click(target) }
 
@@ -37,7 +37,7 @@ test "the wheel zooms in on the junction under the pointer, and paints nothing" 
 }
 
 test "however the view changes, the close-up is what pointing afresh would give" {
-  set_time_limit(8m)
+  set_time_limit(16m)
   tab = open_city()
   tab.click("Pause")
   tab.press_in(map, "+")

@@ -5,7 +5,7 @@ import ./visits { open_with_runs }
 with test_tabs
 
 test "each run has a named line, drawn to both scales, and the chosen time is marked" {
-  set_time_limit(8m)
+  set_time_limit(16m)
   tab = open_with_runs(logbook_of([steady_run(105, cars: 500), steady_run(55, cars: 100)]))
   tab.click("Compare runs")
   tab.type("Clock time", "70")

@@ -8,7 +8,7 @@ import ./visits { map, open_city }
 with test_tabs
 
 test "the chart goes on when nothing in the city changes" {
-  set_time_limit(8m)
+  set_time_limit(16m)
   tab = open_city()
   tab.type("Traffic", "0")
   tab.click("Start over")
@@ -19,7 +19,7 @@ test "the chart goes on when nothing in the city changes" {
 }
 
 test "a kind's line has a gap for the time that it had no cars" {
-  set_time_limit(8m)
+  set_time_limit(16m)
   tab = open_city()
   tab.click("City")
   for paint in ["Sensing lights", "Timed lights"] {
@@ -49,7 +49,7 @@ fn drawn_lines(tab: BrowserTab, kind: Kind) -> List<Text> {
 }
 
 test "the chart has each second's speeds and no others, whatever the traffic and the paint" {
-  set_time_limit(8m)
+  set_time_limit(16m)
   tab = open_city()
   var rng = random.new(1), twin = World()
   for round in 0..16 {

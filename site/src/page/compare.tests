@@ -19,7 +19,7 @@ fn pictured(tab: BrowserTab, row: Int) -> List<Int> {
 }
 
 test "every figure is for the chosen time, and a run that fell short of it says how far it got" {
-  set_time_limit(8m)
+  set_time_limit(16m)
   locks = [
     Lock { place: :old_town, at: 102 },
     Lock { place: :foundry, at: 102 },
@@ -65,7 +65,7 @@ test "every figure is for the chosen time, and a run that fell short of it says 
 }
 
 test "it says when a driver gives up, and doesn't call that a jam" {
-  set_time_limit(8m)
+  set_time_limit(16m)
   tab = open_city()
   tab.click("Compare runs")
   expect tab.texts(css(".runs thead th"))[3] == "Stayed home: gave up at the driveway"
@@ -78,7 +78,7 @@ test "it says when a driver gives up, and doesn't call that a jam" {
 }
 
 test "it opens at a step that the current run has reached, and stays there as the city goes on" {
-  set_time_limit(8m)
+  set_time_limit(16m)
   tab = open_with_runs(logbook_of([187, 65].map(seconds => steady_run(seconds))))
   tab.type("Traffic", "0")
   tab.click("Start over")
@@ -97,7 +97,7 @@ test "it opens at a step that the current run has reached, and stays there as th
 }
 
 test "running again brings back a run's first layout and traffic, and repeats its figures" {
-  set_time_limit(8m)
+  set_time_limit(16m)
   tab = open_city()
   play_until(tab, "0:50")
   for target in ["City", map] { tab.click(target) }
@@ -122,7 +122,7 @@ test "running again brings back a run's first layout and traffic, and repeats it
 }
 
 test "running again asks before it loses paint, and Escape changes nothing" {
-  set_time_limit(8m)
+  set_time_limit(16m)
   tab = open_city()
   play_until(tab, "0:50")
   tab.click("Start over")
@@ -149,7 +149,7 @@ test "running again asks before it loses paint, and Escape changes nothing" {
 }
 
 test "running again only asks about a run's first layout while that run is too short to keep" {
-  set_time_limit(8m)
+  set_time_limit(16m)
   tab = open_city()
   play_until(tab, "0:50")
   tab.click("Start over")
@@ -173,7 +173,7 @@ test "running again only asks about a run's first layout while that run is too s
 }
 
 test "kept runs outlast a reload, and a tab that only saved its paint has none" {
-  set_time_limit(32m)
+  set_time_limit(64m)  // It warms up six cities, with five hours of runs kept.
   tab = open_with_runs(crowded_logbook())
   tab.type("Traffic", "10")
   for target in ["City", map, "Start over"] { tab.click(target) }
@@ -199,7 +199,7 @@ test "kept runs outlast a reload, and a tab that only saved its paint has none" 
 }
 
 test "with full storage, a run is still kept until the reload" {
-  set_time_limit(8m)
+  set_time_limit(16m)
   tab = open_city()
   tab.set_storage_full(true)
   play_until(tab, "0:50")
@@ -219,7 +219,7 @@ fn tab_to(tab: BrowserTab, target: Str) {
 }
 
 test "the keyboard alone opens it, picks a time, forgets a run, runs one again and closes it" {
-  set_time_limit(8m)
+  set_time_limit(16m)
   tab = open_with_runs(crowded_logbook())
   tab_to(tab, "Compare runs")
   for key in ["enter", "end", "left", "left", "right"] { tab.press(key) }
@@ -239,7 +239,7 @@ test "the keyboard alone opens it, picks a time, forgets a run, runs one again a
 }
 
 test "with five long runs, no text is cut off or covered, on a laptop or a phone" {
-  set_time_limit(8m)
+  set_time_limit(16m)
   tab = open_with_runs(crowded_logbook())
   tab.click("Compare runs")
   tab.press("end")
@@ -258,7 +258,7 @@ test "with five long runs, no text is cut off or covered, on a laptop or a phone
 }
 
 test "README.md's example sets the opening run beside a city of sensing lights" {
-  set_time_limit(16m)
+  set_time_limit(64m)  // It plays two runs to 2:00.
   tab = open_city()
   play_until(tab, "2:00")
   for target in ["Sensing lights", "City", map, "Start over"] { tab.click(target) }
@@ -273,7 +273,7 @@ test "README.md's example sets the opening run beside a city of sensing lights" 
 }
 
 test "running again only changes the traffic setting once it has had a yes" {
-  set_time_limit(8m)
+  set_time_limit(16m)
   tab = open_city()
   play_until(tab, "0:50")
   tab.click("Start over")
@@ -296,7 +296,7 @@ test "running again only changes the traffic setting once it has had a yes" {
 }
 
 test "with the GPU lost, running again waits for the paint before it asks" {
-  set_time_limit(8m)
+  set_time_limit(16m)
   tab = open_city()
   play_until(tab, "0:50")
   tab.click("Start over")

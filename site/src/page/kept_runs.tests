@@ -13,7 +13,7 @@ with test_tabs
 fn saved_book(tab: BrowserTab) -> Logbook { json.decode<Logbook>(tab.stored(:tab, "runs") else "") }
 
 test "starting over saves the run just as it was, once it has reached 0:50" {
-  set_time_limit(8m)
+  set_time_limit(16m)
   tab = open_city()
   for time in ["0:49", "0:50"] {
     play_until(tab, time)
@@ -28,7 +28,7 @@ test "starting over saves the run just as it was, once it has reached 0:50" {
 
 // This goes by what's left afterwards, and not by the rule for keeping runs.
 test "running again asks exactly when the city's layout would be gone" {
-  set_time_limit(32m)
+  set_time_limit(64m)  // It warms up some forty cities.
   tab = open_city()
   layout = Painting { kinds: List.filled(grid.junction_count, Kind.sensing) }
 

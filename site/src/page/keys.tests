@@ -18,7 +18,7 @@ test "keys choose a paint, and pause" {
 }
 
 test "the keyboard alone can watch a junction, and paint it" {
-  set_time_limit(8m)
+  set_time_limit(16m)
   tab = open_city()
   for _ in 0..5 { tab.press_in(map, "left") }
   wait(250ms)
@@ -31,7 +31,7 @@ test "the keyboard alone can watch a junction, and paint it" {
 }
 
 test "keys and a mouse paint, watch and ride from any junction alike, with each brush" {
-  set_time_limit(32m)
+  set_time_limit(64m)  // It plays in two tabs, and walks across the city by its arrows.
   by_mouse = open_city()
   by_mouse.click("Pause")
   by_keys = open_city(browser: "keys")

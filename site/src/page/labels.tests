@@ -166,7 +166,7 @@ fn zoom_in_on(tab: BrowserTab, target: Str) {
 }
 
 test "every point of a label counts as its district, by any hand, at any zoom, locked or not" {
-  set_time_limit(32m)
+  set_time_limit(64m)  // It paints by hundreds of points, and first locks every district.
   tab = open_city(has_touch: true)
   is_locked = each(false, true)
   if is_locked { lock_every_district(tab) }
@@ -187,7 +187,7 @@ test "every point of a label counts as its district, by any hand, at any zoom, l
 }
 
 test "beside a label, or with another brush, it's still the map underneath that counts" {
-  set_time_limit(8m)
+  set_time_limit(16m)
   tab = open_city()
   for target in ["Pause", "Timed lights"] { tab.click(target) }
   box = box_on_map(tab, css(".district", showing: "Corn Market"))
@@ -212,7 +212,7 @@ test "beside a label, or with another brush, it's still the map underneath that 
 }
 
 test "over the top of a label, the close-up and the District brush go by different districts" {
-  set_time_limit(8m)
+  set_time_limit(16m)
   tab = open_city()
   for target in ["District", "Timed lights"] { tab.click(target) }
   box = box_on_map(tab, css(".district", showing: "Corn Market"))

@@ -4,7 +4,7 @@ import ./visits { map, open_city }
 with test_tabs
 
 test "a pinch zooms without painting, and a tap paints" {
-  set_time_limit(8m)
+  set_time_limit(16m)
   tab = open_city()
   tab.click("City")
   label = css(".district", showing: "Corn Market")

@@ -9,7 +9,7 @@ test "the city appears at 0:40" {
 }
 
 test "a run with no traffic waits at 0:40 while it's paused, and then counts nothing but time" {
-  set_time_limit(8m)
+  set_time_limit(16m)
   tab = open_city()
   wait(2s)
   tab.click("Pause")

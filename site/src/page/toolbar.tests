@@ -14,7 +14,7 @@ fn open_paused() -> BrowserTab {
 fn paint_city(tab: BrowserTab, kind: Kind) { paint(tab, :city, kind, [:old_town]) }
 
 test "Undo brings back the opening layout, on the roofs too, and is disabled before and after" {
-  set_time_limit(8m)
+  set_time_limit(16m)
   tab = open_paused()
   figures = tab.texts(css(".trips dd, .totals dd"))
   tab.press("ctrl+z")
@@ -35,7 +35,7 @@ test "Undo brings back the opening layout, on the roofs too, and is disabled bef
 }
 
 test "a whole drag is one stroke, and strokes are undone from the latest back" {
-  set_time_limit(8m)
+  set_time_limit(16m)
   tab = open_paused()
   paint(tab, :district, :roundabout, [:northgate, :old_town, :clockhouse])
   expect counts(tab) == [216, 216, 432]
@@ -48,7 +48,7 @@ test "a whole drag is one stroke, and strokes are undone from the latest back" {
 }
 
 test "a stroke that changes nothing doesn't count" {
-  set_time_limit(8m)
+  set_time_limit(16m)
   tab = open_paused()
   for place in [District.northgate, District.old_town] { paint(tab, :district, :sensing, [place]) }
   expect counts(tab) == [216, 360, 288]
@@ -57,7 +57,7 @@ test "a stroke that changes nothing doesn't count" {
 }
 
 test "by keyboard alone, each Enter is a stroke, and the latest twenty can be undone" {
-  set_time_limit(8m)
+  set_time_limit(16m)
   tab = open_city()
   for key in ["p", "r"] { tab.press(key) }
   tab.press_in("One", "enter")
@@ -89,7 +89,7 @@ test "a run with an undone slip has the figures of one that was left alone, but 
 }
 
 test "a reload, starting over and running again keep the paint, and leave nothing to undo" {
-  set_time_limit(32m)
+  set_time_limit(64m)  // It warms up four cities.
   tab = open_paused()
   paint(tab, :district, :sensing, [:northgate])
   paint_city(tab, :roundabout)
@@ -118,7 +118,7 @@ test "a reload, starting over and running again keep the paint, and leave nothin
 }
 
 test "Undo ends a drag, which then neither paints nor moves the map" {
-  set_time_limit(8m)
+  set_time_limit(16m)
   tab = open_city()
   for target in ["District", "Roundabouts"] { tab.click(target) }
   tab.press_in(map, "+")
@@ -142,7 +142,7 @@ test "Undo ends a drag, which then neither paints nor moves the map" {
 }
 
 test "with nothing to take back a drag goes on, and an Enter that's in it or held is no new stroke" {
-  set_time_limit(8m)
+  set_time_limit(16m)
   tab = open_paused()
   for target in ["District", "Roundabouts"] { tab.click(target) }
   point_in(tab, :clockhouse)
@@ -169,7 +169,7 @@ test "with nothing to take back a drag goes on, and an Enter that's in it or hel
 }
 
 test "the button is in view and covers nothing, and one tap takes back a finger's drag" {
-  set_time_limit(8m)
+  set_time_limit(16m)
   tab = open_city(has_touch: true)
   for (width, height) in [(1366, 800), (390, 844)] {
     tab.resize(width, height)

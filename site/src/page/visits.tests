@@ -1,4 +1,9 @@
 // Helpers for the tests that open the page.
+//
+// A test that opens the city plays the whole simulation in a browser, with a GPU that's drawn in
+// software. That can take two minutes, and several times as long on a busy machine. So it has a
+// limit of 16 minutes, which is only there to catch a hang. The few that do much more have 64, and
+// say why. Stet wants the limit written out in each test.
 import json
 import shading { Vec2, vec2 }
 import test_tabs { BrowserTab, TestColor, css, open_blank_tab, wait }
