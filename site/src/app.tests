@@ -12,7 +12,7 @@ import ./rules/district { District }
 import ./scene/cars
 import ./rules/grid { LaneId }
 import ./rules/junction { Kind }
-import ./scene/layout
+import ./scene/geometry
 import ./scene/paths
 import ./world { World }
 
@@ -54,7 +54,7 @@ test "the map shows each junction's kind, and a drag repaints those under it" {
 fn all_sidewalks() -> List<Vec2> {
   var found = List<Vec2>()
   for id in 0..grid.junction_count {
-    at = layout.center_of(id)
+    at = geometry.center_of(id)
     if grid.column_of(id) > 0 { found.extend([at - vec2(7.5, 2.6), at - vec2(7.5, -2.6)]) }
     if grid.row_of(id) > 0 { found.extend([at - vec2(2.6, 7.5), at - vec2(-2.6, 7.5)]) }
   }
@@ -68,7 +68,7 @@ fn red_sidewalks(tab: BrowserTab) -> List<Vec2> {
 
 fn sidewalks_beside(lanes: [LaneId]) -> List<Vec2> {
   middles = lanes.map(id => {
-    layout.center_of(grid.junction_of(id)) - layout.forward(grid.movement_of(id).heading) * 7.5
+    geometry.center_of(grid.junction_of(id)) - geometry.forward(grid.movement_of(id).heading) * 7.5
   })
 
   all_sidewalks().filter(at => middles.any(middle => (at - middle).length() < 3))
@@ -223,7 +223,7 @@ test "every stroke is kept, whatever happens to the tab between them" {
     twin.obey(:paint(reach.around(id), kind))
     tab.click(toolbar.title(kind))
     tab.click(reach.title)
-    click_on_map(tab, layout.center_of(id))
+    click_on_map(tab, geometry.center_of(id))
     wait(250ms)
 
     match mishap {

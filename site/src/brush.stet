@@ -2,7 +2,7 @@
 import shading { Vec2 }
 import ./rules/district { District }
 import ./rules/grid { JunctionId }
-import ./scene/layout { center_of, city_size, pitch }
+import ./scene/geometry { center_of, city_size, pitch }
 import ./scene/shapes
 
 pub table Reach | title: Str {
@@ -35,11 +35,11 @@ fn Label.covers(self, at: Vec2) -> Bool { @from.x <= at.x <= @to.x and @from.y <
 pub fn junction_under(at: Vec2, labels: [Label] = []) -> JunctionId? {
   if labels.last_where(each => each.covers(at)) is some(label) {
     patch = Reach.district.around(label.place.junction_at(0, 0))
-    return layout.nearest_junction(at.max(center_of(patch.first)).min(center_of(patch.last)))
+    return geometry.nearest_junction(at.max(center_of(patch.first)).min(center_of(patch.last)))
   }
 
   if shapes.box(at - city_size / 2, city_size / 2, 0) > pitch / 2 { return none }
-  layout.nearest_junction(at)
+  geometry.nearest_junction(at)
 }
 
 pub fn Reach.around(self, middle: JunctionId) -> Patch {
@@ -56,7 +56,7 @@ pub fn Reach.around(self, middle: JunctionId) -> Patch {
 }
 
 fn diagonal_from(junction: JunctionId, blocks: F32) -> JunctionId {
-  layout.nearest_junction(center_of(junction) + blocks * pitch)
+  geometry.nearest_junction(center_of(junction) + blocks * pitch)
 }
 
 // Every patch along a stroke, so that a quick one leaves no gaps.

@@ -1,7 +1,7 @@
 // Which part of the map a canvas shows.
 import shading { Camera2d, Vec2, vec2 }
 import extra/gestures { Motion }
-import ./scene/layout { city_size }
+import ./scene/geometry { city_size }
 
 pub const most_zoom: F32 = 24
 

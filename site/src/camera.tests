@@ -21,7 +21,7 @@ test "the city can't be dragged out of sight, and zooming all the way out center
 test "any junction can be brought into view, at any zoom" (first: JunctionId, second: JunctionId) {
   zoom: F32 = each(1, 1.2, 2, 7, most_zoom)
   var camera = Camera { screen, zoom }
-  for place in [first, second].map(layout.center_of) {
+  for place in [first, second].map(geometry.center_of) {
     camera.bring_into_view(place)
     at = camera.to_screen(place)
     expect 20 < at.x < 780 and 20 < at.y < 580 and camera.zoom == zoom

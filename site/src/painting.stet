@@ -1,4 +1,4 @@
-// The kind of every junction, which is all that the viewer makes.
+// The city's layout: the kind of every junction, which is all that the viewer makes.
 import json { Json }
 import ./rules/city { City }
 import ./rules/district

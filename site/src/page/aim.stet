@@ -3,7 +3,7 @@
 import ../brush { Label }
 import ../rules/district { District }
 import ../rules/grid { JunctionId }
-import ../scene/layout
+import ../scene/geometry
 import ./choices
 import ./labels
 
@@ -42,7 +42,7 @@ pub fn follow_pointer(event: PointerEvent) { @hand = :pointer(event.x, event.y) 
 
 pub fn follow_keys(to: JunctionId) {
   (@hand, @picked) = (:keys, to)
-  choices.bring_into_view(layout.center_of(to))
+  choices.bring_into_view(geometry.center_of(to))
 }
 
 pub fn lose_pointer() {

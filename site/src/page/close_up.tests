@@ -4,7 +4,7 @@ import ../rules/district { District }
 import ../rules/movement
 import ../rules/sensing
 import ../scene/cars
-import ../scene/layout
+import ../scene/geometry
 import ../scene/paths
 import ../world { World }
 import ./visits { color_on_map, look, open_city, pause_with_twin, point_on_map }
@@ -49,26 +49,26 @@ test "the close-up shows a junction's lights, scores and cars, or its island" {
     else panic("some light should be green")
   signal = twin.city.junctions[id].signal() else panic("Old Town has lights")
 
-  point_on_map(tab, layout.center_of(id))
+  point_on_map(tab, geometry.center_of(id))
   look(tab)
   expect tab.is_visible("Sensing lights in Old Town")
   expect tab.texts(css(".scores dd"))
     == Phase.all.map(phase => "{sensing.queue_difference(twin.city.streets, id, phase)}")
   expect tab.texts(css(".scores .green dt")) == [title(signal.phase)]
-  expect_cars_around(tab, twin, layout.center_of(id))
+  expect_cars_around(tab, twin, geometry.center_of(id))
   for way in movement.all {
-    forward = layout.forward(way.heading)
-    at = layout.right_of(forward) * layout.lane_offset(way.turn) - forward * 2.43
-    if cars_near(twin, layout.center_of(id) + at).any(car => car.length() < 0.55) { continue }
+    forward = geometry.forward(way.heading)
+    at = geometry.right_of(forward) * geometry.lane_offset(way.turn) - forward * 2.43
+    if cars_near(twin, geometry.center_of(id) + at).any(car => car.length() < 0.55) { continue }
     bar = color_in_lens(tab, at)
     expect if signal.light(way) == :green { bar.g > bar.r + 80 } else { bar.r > bar.g + 80 }
   }
 
   circle = District.corn_market.junction_at(4, 4)
-  point_on_map(tab, layout.center_of(circle))
+  point_on_map(tab, geometry.center_of(circle))
   look(tab)
   expect tab.is_visible("Roundabouts in Corn Market") and tab.count(css(".scores")) == 0
-  expect_cars_around(tab, twin, layout.center_of(circle))
+  expect_cars_around(tab, twin, geometry.center_of(circle))
   island = color_in_lens(tab, vec2(0.7, 0))
   expect island.b > island.g + 20 and island.r > island.g
 }

@@ -2,7 +2,7 @@ import random
 import test_tabs { css, open_tab, wait }
 import ../brush { Reach }
 import ../rules/district { District }
-import ../scene/layout
+import ../scene/geometry
 import ./visits { click_on_map, map, open_city }
 
 with test_tabs
@@ -43,7 +43,7 @@ test "keys and a mouse paint, watch and ride from any junction alike, with each 
       to = rng.below(grid.junction_count)
       by_mouse.press(paint_key)
       by_mouse.click(size.title)
-      click_on_map(by_mouse, layout.center_of(to))
+      click_on_map(by_mouse, geometry.center_of(to))
 
       by_keys.press(paint_key)
       by_keys.press_in(size.title, "enter")

@@ -4,7 +4,7 @@ import shading { vec2 }
 import ../brush { Label }
 import ../rules/clock
 import ../rules/district { District }
-import ../scene/layout { center_of, pitch }
+import ../scene/geometry { center_of, pitch }
 import ./choices { on_map }
 import ./readings
 import ./scoreboard { speed_text }

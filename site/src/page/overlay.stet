@@ -3,7 +3,7 @@ import shading { Vec2, white }
 import ../brush { Patch }
 import ../rules/junction { Kind }
 import ../scene/colors
-import ../scene/layout { center_of, pitch }
+import ../scene/geometry { center_of, pitch }
 import ../scene/marks { Mark }
 import ../world { World }
 import ./aim

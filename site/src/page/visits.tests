@@ -12,7 +12,7 @@ import ../logbook { Logbook }
 import ../painting { Painting }
 import ../rules/district { District }
 import ../rules/junction { Kind }
-import ../scene/layout
+import ../scene/geometry
 import ../world { World }
 import ./toolbar
 
@@ -96,7 +96,7 @@ pub fn counts(tab: BrowserTab) -> List<Int> {
   Kind.all.map(kind => kinds.count(each => each == kind))
 }
 
-fn middle_of(place: District) -> Vec2 { layout.center_of(place.junction_at(4, 4)) }
+fn middle_of(place: District) -> Vec2 { geometry.center_of(place.junction_at(4, 4)) }
 
 pub fn point_in(tab: BrowserTab, place: District) { point_on_map(tab, middle_of(place)) }
 

@@ -1,7 +1,7 @@
 // Everything that isn't a street. Each district is an island of roofs and parks.
 import shading { Rgb, Vec2, exp, floor, modulo, noise, smoothstep, srgb, vec2 }
 import ../rules/district
-import ./layout { building_line, pitch }
+import ./geometry { building_line, pitch }
 import ./shapes { Shot, box, chance }
 
 const deep_water = srgb(0x06101f)

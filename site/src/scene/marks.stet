@@ -3,7 +3,7 @@ import shading { Quad, Rgb, Rgba, Vec2 }
 import ../rules/grid { LaneId }
 import ../rules/lane
 import ./colors
-import ./layout { lane_width }
+import ./geometry { lane_width }
 import ./paths
 import ./shapes { Shot, box }
 

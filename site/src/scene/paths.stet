@@ -6,7 +6,7 @@ import ../rules/grid { LaneId }
 import ../rules/lane
 import ../rules/movement { Turn }
 import ../rules/roundabout
-import ./layout { circle_radius, lane_offset, pitch, stop_line }
+import ./geometry { circle_radius, lane_offset, pitch, stop_line }
 
 pub const parking_steps = 3
 
@@ -42,8 +42,10 @@ pub fn place(id: LaneId, passage: Passage, spot: F32) -> Vec2 {
     on_passage(passage, end, F32(passage.steps) + last_spot - spot) - ahead * pitch
   }
 
-  forward = layout.forward(movement.heading)
-  layout.center_of(grid.junction_of(id)) + layout.right_of(forward) * local.x + forward * local.y
+  forward = geometry.forward(movement.heading)
+  geometry.center_of(grid.junction_of(id))
+    + geometry.right_of(forward) * local.x
+    + forward * local.y
 }
 
 fn on_passage(passage: Passage, end: Pose, taken: F32) -> Vec2 {

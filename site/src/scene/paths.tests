@@ -40,7 +40,7 @@ fn crossing_cars(city: City) -> List<List<Vec2>> {
     for car in city.streets.lanes[id].cars {
       if car.spot < lane.capacity or car.came_by == :driveway { continue }
       at = place(id, car.came_by, F32(car.spot))
-      found[layout.nearest_junction(at)].push(at)
+      found[geometry.nearest_junction(at)].push(at)
     }
   }
 

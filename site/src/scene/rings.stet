@@ -3,7 +3,7 @@ import shading { Quad, Rgba, Vec2, exp, fract, smoothstep, vec2 }
 import ../rules/grid
 import ../rules/gridlock { Ring }
 import ./colors
-import ./layout { pitch }
+import ./geometry { pitch }
 import ./shapes { Shot, segment }
 
 // The outline runs along both sidewalks, this far from the middle of the street.
@@ -14,7 +14,7 @@ const glow_reach: F32 = 7
 pub data Link { before: Vec2, from: Vec2, to: Vec2, after: Vec2 }
 
 pub fn links(ring: Ring) -> List<Link> {
-  corners = ring.map(id => layout.center_of(grid.junction_of(id)))
+  corners = ring.map(id => geometry.center_of(grid.junction_of(id)))
   size = corners.size
   List.filled_by(size, i => Link {
     before: corners[i],

@@ -22,8 +22,8 @@ test "each lane of a ring has one link, which runs along its block the way that 
   ring = each(square, elbow, eight)
   expect links(ring).size == ring.size
   for id in ring {
-    to = layout.center_of(grid.junction_of(id))
-    from = to - layout.forward(grid.movement_of(id).heading) * 15
+    to = geometry.center_of(grid.junction_of(id))
+    from = to - geometry.forward(grid.movement_of(id).heading) * 15
     expect links(ring).count(link => link.from == from and link.to == to) == 1
   }
 }

@@ -6,7 +6,7 @@ import ../rules/movement { Heading, Movement, Turn }
 import ../rules/signal { Light }
 import ./colors
 import ./land
-import ./layout { building_line, city_size, curb, lane_width, median, pitch, stop_line }
+import ./geometry { building_line, city_size, curb, lane_width, median, pitch, stop_line }
 import ./shapes { Shot, box, segment }
 
 const asphalt = srgb(0x161a23)
@@ -81,10 +81,10 @@ fn street_lamps(local: Vec2) -> F32 {
 
 fn Crossing.road(self, at: Vec2, local: Vec2, shot: Shot) -> Rgb {
   heading = arriving_heading(local)
-  ahead = layout.forward(heading)
+  ahead = geometry.forward(heading)
 
   // x is to an arriving driver's right, and y is back from the stop line.
-  on_arm = vec2(local.dot(layout.right_of(ahead)), -local.dot(ahead) - stop_line)
+  on_arm = vec2(local.dot(geometry.right_of(ahead)), -local.dot(ahead) - stop_line)
   has_arm = box(at - local - ahead * pitch - city_size / 2, city_size / 2, 0) < 1
 
   var color = asphalt * (0.55 + shot.closeness() * (0.35 + noise(at * 1.7) * 0.2))
@@ -102,7 +102,7 @@ fn arriving_heading(local: Vec2) -> Heading {
 
 fn Crossing.arm(self, surface: Rgb, at: Vec2, heading: Heading, shot: Shot) -> Rgb {
   turn = Turn.all[((at.x - median) / lane_width).to_int_clamped(0, 2)]
-  in_lane = vec2(at.x - layout.lane_offset(turn), at.y)
+  in_lane = vec2(at.x - geometry.lane_offset(turn), at.y)
   markings = max(lane_lines(at, shot), shot.line(arrow(in_lane - vec2(0, 1.5), turn), 0.05))
   var color = surface.mix(road_paint, markings * (0.1 + shot.closeness() * 0.4))
   color = color.mix(center_line, shot.line(at.x, 0.06) * step(0, at.y) * 0.6)

@@ -8,7 +8,7 @@ import ../rules/car { Car }
 import ../rules/grid
 import ../rules/streets { is_ring }
 import ./cars { Plight, Sprite }
-import ./layout
+import ./geometry
 import ./marks { Mark }
 import ./rings { Link }
 import ./roads { Crossing }
@@ -77,8 +77,8 @@ pub fn Scene.draw(self, canvas: HTMLCanvasElement, shot: Shot, progress: F32, ma
 fn Scene.draw_ground(self, edit pass: RenderPass, shot: Shot) {
   pass.fill(pixel => {
     at = pixel.position_2d()
-    junction = layout.nearest_junction(at)
-    @crossings.items()[junction].ground(at, at - layout.center_of(junction), shot)
+    junction = geometry.nearest_junction(at)
+    @crossings.items()[junction].ground(at, at - geometry.center_of(junction), shot)
   })
 }
 
