@@ -2,11 +2,11 @@ import random
 import shading { Vec2, vec2 }
 import test_tabs { BrowserTab, TestColor, becomes_true, css, open_tab, wait }
 import ./brush { Reach }
-import ./page/toolbar
 import ./page/visits {
   click_on_map, color_on_map, drag_through, kind_shown, look, map, open_city, pause_with_twin,
   pixel_of, point_on_map,
 }
+import ./page/words { kind_title }
 import ./rules/census { Tally }
 import ./rules/district { District }
 import ./scene/cars
@@ -221,7 +221,7 @@ test "every stroke is kept, whatever happens to the tab between them" {
     (id, reach) = (rng.below(grid.junction_count), Reach.all[rng.below(3)])
     kind = Kind.all[(Int(twin.city.junctions[id].kind()) + rng.between(1, 2)) % 3]
     twin.obey(:paint(reach.around(id), kind))
-    tab.click(toolbar.title(kind))
+    tab.click(kind_title(kind))
     tab.click(reach.title)
     click_on_map(tab, geometry.center_of(id))
     wait(250ms)

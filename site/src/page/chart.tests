@@ -2,8 +2,8 @@ import random
 import test_tabs { BrowserTab, css, wait }
 import ../brush { Reach }
 import ../world { World }
-import ./toolbar
 import ./visits { map, open_city }
+import ./words { kind_title }
 
 with test_tabs
 
@@ -62,7 +62,7 @@ test "the chart has each second's speeds and no others, whatever the traffic and
     }
 
     paint = Kind.all[rng.below(3)]
-    for target in [toolbar.title(paint), "City", map] { tab.click(target) }
+    for target in [kind_title(paint), "City", map] { tab.click(target) }
     twin.obey(:paint(Reach.city.around(0), paint))
     for _ in 0..rng.between(8, 16) {
       wait(250ms)

@@ -6,7 +6,7 @@ import ./aim
 import ./orders
 import ./player
 import ./readings
-import ./toolbar
+import ./words { kind_title }
 
 table title(phase: Phase) -> Str {
   :north_south      => "N–S"
@@ -33,7 +33,7 @@ pub view CloseUp() {
         on.mount={player.show_lens_on(element)}
       ></canvas>
       if readings.inspection is some(seen) {
-        <h2>"{toolbar.title(seen.kind)} in {seen.place.title}"</h2>
+        <h2>"{kind_title(seen.kind)} in {seen.place.title}"</h2>
       }
       <RideButton/>
     </div>

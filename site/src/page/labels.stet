@@ -7,7 +7,7 @@ import ../rules/district { District }
 import ../scene/geometry { center_of, pitch }
 import ./choices { on_map }
 import ./readings
-import ./scoreboard { speed_text }
+import ./words { speed_text }
 
 // It lies on the water along the district's north side.
 pub view DistrictLabel(place: District) {

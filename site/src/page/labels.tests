@@ -2,8 +2,8 @@ import test_tabs { BoundingBox, BrowserTab, becomes_true, css, open_tab, wait }
 import ../brush { Reach }
 import ../painting { Painting }
 import ../rules/junction { Kind }
-import ./toolbar
 import ./visits { color_on_map, counts, drag_through, look, map, open_city, painted }
+import ./words { kind_title }
 
 with test_tabs
 
@@ -103,7 +103,7 @@ test "on a phone, a tap on a district's name repaints that district and no other
 
   for place in District.all {
     for kind in Kind.all.filter(kind => Int(kind) != Int(place) % 3) {
-      for target in ["Undo", toolbar.title(kind)] { tab.tap(target) }
+      for target in ["Undo", kind_title(kind)] { tab.tap(target) }
       tap_name(tab, place)
       expect painted(tab) == repainted(Painting.first(), place, kind)
     }

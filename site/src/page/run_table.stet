@@ -11,8 +11,7 @@ import ../rules/junction { Kind }
 import ../run { Setup, Standing, Step }
 import ./kept_runs { Entry }
 import ./run_again
-import ./scoreboard { trip_time_text }
-import ./toolbar
+import ./words { kind_title, trip_time_text }
 
 // Its figures are blank if the run hasn't reached the step.
 data Row {
@@ -140,7 +139,7 @@ view Actions(row: Row) {
 
 view Thumbnail(painting: Painting) {
   live counts =
-    Kind.all.map(kind => "{toolbar.title(kind)}: {painting.kinds.count(each => each == kind)}")
+    Kind.all.map(kind => "{kind_title(kind)}: {painting.kinds.count(each => each == kind)}")
 
   <svg
     viewBox="0 0 {grid.columns} {grid.rows}"

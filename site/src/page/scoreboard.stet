@@ -1,20 +1,10 @@
 // How the city is doing.
-import ../rules/census { Tally }
 import ../rules/clock
 import ../rules/district { District }
-import ../rules/figures { Figures }
 import ../rules/junction { Kind }
 import ./chart { Chart }
 import ./readings
-import ./toolbar
-
-pub fn speed_text(tally: Tally) -> Text {
-  if tally.speed() is some(speed) { "{speed.to_fixed(0)} km/h" } else { "no cars" }
-}
-
-pub fn trip_time_text(figures: Figures) -> Text {
-  if figures.tenths_per_trip() is some(tenths) { "{tenths / 10}.{tenths % 10} s" } else { "–" }
-}
+import ./words { kind_title, speed_text, trip_time_text }
 
 pub view Scoreboard() {
   live figures = readings.census.figures
@@ -36,7 +26,7 @@ pub view Scoreboard() {
     <dl class="figures speeds">
       for kind in Kind.all {
         <div class="{kind.name}">
-          <dt>{toolbar.title(kind)}</dt>
+          <dt>{kind_title(kind)}</dt>
           <dd>{speed_text(readings.census.at_kind(kind))}</dd>
         </div>
       }

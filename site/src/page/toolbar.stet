@@ -6,12 +6,7 @@ import ./choices
 import ./keys
 import ./readings
 import ./undo
-
-pub table title(kind: Kind) -> Str {
-  :timed      => "Timed lights"
-  :sensing    => "Sensing lights"
-  :roundabout => "Roundabouts"
-}
+import ./words { kind_title }
 
 table explanation(kind: Kind) -> Str {
   :timed      => "They go through a fixed cycle, whoever is waiting."
@@ -37,7 +32,7 @@ pub view Toolbar() {
           on.click={choices.choose_paint(kind)}
         >
           <Icon name={icon(kind)}/>
-          {title(kind)}
+          {kind_title(kind)}
         </button>
       }
       <button

@@ -14,7 +14,7 @@ import ../rules/district { District }
 import ../rules/junction { Kind }
 import ../scene/geometry
 import ../world { World }
-import ./toolbar
+import ./words { kind_title }
 
 pub const map = css("#map")
 
@@ -121,7 +121,7 @@ pub fn paint(
   places: [District],
   has_frames: Bool = true,
 ) {
-  for target in [reach.title, toolbar.title(kind)] { tab.click(target) }
+  for target in [reach.title, kind_title(kind)] { tab.click(target) }
   drag_through(tab, places.map(place => pixel_of(middle_of(place))), has_frames: has_frames)
 }
 
