@@ -251,7 +251,7 @@ test "the same cars set out at a tick, whatever paint and traffic came before it
     busy.step(if tick < 10 { 30 } else { 0 })
   }
 
-  expect busy.streets.parked > 400 and busy.streets.car_count() == 0
+  expect busy.streets.parked > 400 and busy.figures.out == 0
   routes = new_routes(edit quiet, 100)
   expect routes.size > 150 and new_routes(edit busy, 100) == routes
 }

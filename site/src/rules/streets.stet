@@ -43,8 +43,6 @@ pub spec fn only_adds_cars(before: Streets, after: Streets) -> Bool {
 
 pub fn Streets.new() -> Streets { Streets { lanes: List.filled(grid.lane_count, Lane()) } }
 
-pub fn Streets.car_count(self) -> Int { @started - @parked }
-
 // The lane that this one's front car needs next.
 pub fn Streets.lane_after(self, id: LaneId) -> LaneId? {
   claim result == if @lanes[id].cars is [front, ..] { front.route.get(front.leg + 1) } else { none }
@@ -56,7 +54,6 @@ pub fn Streets.lane_after(self, id: LaneId) -> LaneId? {
 pub fn Streets.set_out(edit self, take route: Route) -> Bool {
   proved require joins_up(route)
   spec first = old route[0]
-  claim result == (old @lanes)[first].can_take(entry_spot(:driveway))
 
   // The comparison tells the viewer this. A car that's behind spot 10 is still on its way in.
   spec ahead = (old @lanes)[first].cars

@@ -22,7 +22,8 @@ test "a car waits for as long as the lane ahead is full" {
   expect not streets.cross(route[0], :straight) and not streets.set_out([route[1]])
   expect streets.park(route[1])?.id == 0
   expect streets.cross(route[0], :straight)
-  expect (streets.started, streets.car_count(), streets.parked) == (11, 10, 1)
+  expect (streets.started, streets.parked) == (11, 1)
+  expect streets.lanes.sum(lane => lane.cars.size) == 10
 }
 
 test "a car doesn't park before the end of its route" {

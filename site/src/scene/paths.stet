@@ -51,9 +51,7 @@ pub fn place(id: LaneId, passage: Passage, spot: F32) -> Vec2 {
 fn on_passage(passage: Passage, end: Pose, taken: F32) -> Vec2 {
   (start, steps) = (start_of(passage), F32(passage.steps))
   if taken < 0 { return start.at + start.facing * taken }
-  if passage is not :round_left | :round_straight | :round_right {
-    return curve(start, end, taken / steps)
-  }
+  if not passage.is_round() { return curve(start, end, taken / steps) }
 
   // A car leaves the circle one place before its own street.
   to_go = steps - ramp_steps - taken

@@ -18,7 +18,7 @@ test "each car in a jammed city has one sprite, which is red only on a ring" {
     expected.extend(lane.cars.map(car => cars.sprite(car, id, plight: plight)))
   }
 
-  expect plights.size == 3 and expected.size == city.streets.car_count()
+  expect plights.size == 3 and expected.size == city.figures.out
   expect sprites_of(city, []).sorted() == expected.sorted()
 
   arrived = city.just_parked[0]
