@@ -33,6 +33,7 @@ claim never uses City.restore except [Strokes.undo]
 claim never uses Signal.close_for except [Junction.rebuilt, City.restore]
 claim never uses Circle.close_for except [Junction.rebuilt, City.restore]
 claim never uses Signal.delay_cycle except [Junction.rebuilt]
+claim never uses Junction.rebuilt except [City.paint]
 claim never uses City.new except [World.new, World.obey]
 
 // Nothing on the page orders a run again without either a yes, or a check that no layout is lost.

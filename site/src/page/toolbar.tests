@@ -141,6 +141,18 @@ test "Undo ends a drag, which then neither paints nor moves the map" {
   expect counts(tab) == [864, 0, 0]
 }
 
+test "in a drag that has changed nothing yet, Undo takes back the stroke before it" {
+  set_time_limit(16m)
+  tab = open_paused()
+  paint(tab, :district, :roundabout, [:northgate])
+  point_in(tab, :clockhouse)
+  tab.pointer_down()
+  tab.press("ctrl+z")
+  point_in(tab, :old_town)
+  tab.pointer_up()
+  expect painted(tab) == Painting.first() and tab.is_disabled("Undo")
+}
+
 test "with nothing to take back a drag goes on, and an Enter that's in it or held is no new stroke" {
   set_time_limit(16m)
   tab = open_paused()

@@ -36,7 +36,11 @@ pub type Circle {
   pub readonly closure: Closure = Closure.open(),
 }
 
-pub fn Circle.new() -> Circle { Circle {} }
+pub fn Circle.new() -> Circle {
+  claim result.closure.opens_in() == 0
+
+  Circle {}
+}
 
 // It forgets its own cars, which will have left by the time that it opens.
 pub fn Circle.close_for(edit self, ticks: u8) {
